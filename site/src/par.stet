@@ -1,0 +1,93 @@
+// The fewest laps that can sort a train, and a plan that takes just that many.
+//
+// Count up through the cars' numbers, walking back along the train. Whenever the next number is
+// ahead of you, go to the front and start a new "chain". So 3 1 4 2 has the chains 1 2 and 3 4, and
+// a sorted train has just one. The best that a lap can do is to join the chains in pairs.
+import ./train { Train, is_in_order, zipped }
+
+part proofs/par
+
+// The cars that go left in each lap.
+pub type Plan = List<List<Int>>
+
+pub spec fn after_laps(cars: [Int], laps: [List<Int>]) -> [Int] {
+  if laps.is_empty() { return cars }
+  zipped(after_laps(cars, laps[..laps.size - 1]), laps[laps.size - 1])
+}
+
+pub fn par(train: Train) -> Int { laps_to_join(chain_of(train.cars, train.cars.size) + 1) }
+
+// No way of working the switch sorts a train in fewer laps than par.
+pub proof fn nothing_beats_par(start: Train, laps: [List<Int>]) {
+  claim if is_in_order(after_laps(start.cars, laps)) { laps.size >= par(start) }
+
+  each_lap_saves_at_most_one(start.cars, laps)
+  sorted_means_one_chain(after_laps(start.cars, laps))
+}
+
+// And par can always be made.
+pub fn best_plan(start: Train) -> Plan {
+  claim result.size == par(start)
+  claim is_in_order(after_laps(start.cars, result))
+
+  var plan: Plan = [], current = start
+  for lap in 0..par(start) {
+    invariant plan.size == lap and current.cars == after_laps(start.cars, plan)
+    invariant par(current) == par(start) - lap
+
+    lefts = best_lefts(current)
+    current = current.after_lap(lefts)
+    plan.push(lefts)
+  }
+
+  proof sorted_means_one_chain(current.cars)
+  plan
+}
+
+// Sending every other chain left puts each one just ahead of the chain that continues it.
+pub fn best_lefts(train: Train) -> List<Int> {
+  claim laps_needed(zipped(train.cars, result)) == max(par(train) - 1, 0)
+
+  lefts = train.cars.filter(car => chain_of(train.cars, car) % 2 == 0)
+  proof alternating_halves_chains(train.cars, lefts, train.cars.size)
+  proof lap_keeps_cars(train.cars, lefts)
+  lefts
+}
+
+pub spec fn laps_needed(cars: [Int]) -> Int { laps_to_join(breaks(cars, cars.size) + 1) }
+
+// Which chain a car is in, counting from 0.
+pub fn chain_of(cars: [Int], car: Int) -> Int {
+  claim result == breaks(cars, car)
+
+  var chain = 0
+  for number in 1..car {
+    invariant chain == breaks(cars, number)
+
+    if is_ahead(cars, number + 1, number) { chain += 1 }
+  }
+
+  chain
+}
+
+fn is_ahead(cars: [Int], car: Int, other: Int) -> Bool {
+  claim result == comes_first(cars, car, other)
+
+  for place, next in cars {
+    invariant comes_first(cars, car, other) == comes_first(cars[place..], car, other)
+
+    if next == other { return false }
+    if next == car { return true }
+  }
+
+  false
+}
+
+// This is how many times the chains have to be halved to leave one. No train has more than 16.
+table laps_to_join(chains: Int) -> Int {
+  1     => 0
+  2     => 1
+  3..=4 => 2
+  5..=8 => 3
+  else  => 4
+}
