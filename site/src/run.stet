@@ -1,0 +1,66 @@
+// A whole attempt at one train, lap after lap until it's sorted or the shift is over.
+import ./lap { Lap, Side, Step, max_laps }
+import ./par { Plan, after_laps, par }
+import ./train { Train }
+
+pub type Run {
+  pub readonly start: Train,
+  // A lap is added here, and `order` follows it, as soon as its last car passes the switch.
+  pub readonly laps: Plan = [],
+  pub readonly order: Train,
+  pub readonly lap: Lap,
+}
+  claim @order.cars == after_laps(@start.cars, @laps)
+  // However long it goes on, no car is lost or duplicated.
+  claim is_permutation(@order.cars, @start.cars)
+  claim if @lap.is_unzipped() {
+    @laps.size == @lap.number and @laps.last() == @lap.lefts
+  } else {
+    @laps.size == @lap.number - 1 and @lap.train == @order
+  }
+
+pub fn Run.new(start: Train) -> Run {
+  claim result.start == start and result.laps.is_empty()
+
+  Run { start, order: start, lap: Lap(1, start) }
+}
+
+pub fn Run.roll(edit self, step: Step, selected: Side) {
+  claim @start == old @start
+
+  // What has been done is never rewritten.
+  claim @laps[..old @laps.size] == old @laps
+
+  if @is_over() { return }
+  was_unzipped = @lap.is_unzipped()
+  @lap.roll(step, selected)
+  if @lap.is_unzipped() and not was_unzipped {
+    @laps.push(@lap.lefts)
+    @order = @lap.joined()
+  }
+
+  overrun = @lap.elapsed - @lap.duration()
+  if overrun >= 0 and not @is_coming_home() {
+    @lap = Lap(@lap.number + 1, @order, elapsed: min(overrun, step))
+  }
+}
+
+// The result is settled, and the train only has to finish this lap.
+pub fn Run.is_coming_home(self) -> Bool {
+  @lap.is_unzipped() and (@order.is_sorted() or @lap.number == max_laps)
+}
+
+pub fn Run.is_over(self) -> Bool { @is_coming_home() and @lap.elapsed >= @lap.duration() }
+
+// The score, once the train is sorted.
+pub fn Run.laps_over_par(self) -> Int? {
+  claim (result is not none) == @order.is_sorted()
+  claim if result is some(over) { over >= 0 and @laps.size == par(@start) + over }
+
+  if not @order.is_sorted() { return none }
+  proof par.nothing_beats_par(@start, @laps)
+  @laps.size - par(@start)
+}
+
+// The total that perfect play would make, after the laps that are done.
+pub fn Run.best_finish(self) -> Int { @laps.size + par(@order) }

@@ -1,0 +1,51 @@
+import ./par { best_plan }
+import ./train { Length, any_train, train_of }
+
+// The side that someone following this plan has selected. They let go when it runs out.
+pub fn side_by_plan(run: Run, plan: [List<Int>]) -> Side {
+  lefts = plan.get(run.lap.number - 1) else return :right
+  next = run.lap.train.cars.get(run.lap.passed) else return :right
+  if lefts.has(next) { :left } else { :right }
+}
+
+fn play(start: Train, plan: [List<Int>], step: Step = 100) -> Run {
+  var run = Run(start)
+  while not run.is_over() { run.roll(step, side_by_plan(run, plan)) }
+
+  run
+}
+
+type FrameTime = Int where 4 <= it <= 250
+
+test "the best plan makes par at any frame rate" (length: Length, seed: u32, step: FrameTime) {
+  start = any_train(length, seed)
+  if start.is_sorted() { return }
+  expect play(start, best_plan(start), step: step).laps_over_par() == 0
+}
+
+test "a wasted lap is one over par" {
+  run = play(train_of([3, 1, 4, 2]), [[], [1, 2]])
+  expect run.laps == [[], [1, 2]] and run.laps_over_par() == 1
+}
+
+test "a bad lap can leave the train worse than it was" {
+  var run = Run(train_of([3, 1, 4, 2]))
+  expect run.best_finish() == 1
+  while run.laps.is_empty() { run.roll(100, side_by_plan(run, [[4, 2]])) }
+
+  expect run.order.cars == [4, 2, 3, 1] and run.best_finish() == 3
+}
+
+test "the shift is over after ten laps, and then nothing moves" {
+  run = play(train_of([2, 1]), [])
+  expect run.laps.size == 10 and run.laps_over_par() is none
+  var later = copy run
+  later.roll(250, :left)
+  expect later == run
+}
+
+test "a train that's sorted on the very last lap counts" {
+  var plan: Plan = List.filled(9, List<Int>())
+  plan.push([1])
+  expect play(train_of([2, 1]), plan).laps_over_par() == 9
+}
