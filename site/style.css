@@ -23,3 +23,26 @@ body {
   background-color: var(--denim);
   min-height: 100dvh;
 }
+
+main {
+  display: grid;
+  grid-template: auto 1fr / minmax(0, 1fr);
+  gap: 0.5rem;
+  max-width: 100rem;
+  min-height: 100dvh;
+  margin: auto;
+  padding: 0.7rem 1.5rem 1.2rem;
+  outline: none;
+}
+
+main > header { display: flex; align-items: center; gap: 0.5rem; }
+h1 { margin: 0 auto 0 0; font-size: 1.6rem; white-space: nowrap; }
+
+:is(button, .button):not(.plain, .primary, [role="tab"]) {
+  min-height: 2.5rem;
+  border: 1px solid #ffffff38;
+  color: var(--cream);
+  background: #0b142680;
+}
+
+:is(button, .button):not(.plain, .primary, [role="tab"], :disabled):hover { border-color: var(--thread); }

@@ -1,12 +1,38 @@
-import ./run { Run }
-import ./train { Train }
-import ./yard { Yard }
+import widgets/shortcuts { Command }
+import ./controls
+import ./game
+import ./play { Play }
 
-const first_train = Train.of([3, 1, 4, 2]) else panic("that isn't a train")
+type Shortcut = pause | start_over
+
+const commands: List<Command<Shortcut>> = [
+  Command { id: Shortcut.pause, label: "Pause or resume", keys: "p" },
+  Command { id: Shortcut.start_over, label: "Start over", keys: "r" },
+]
+
+var listener = shortcuts.Listener()
+
+// During play, Space is the switch whichever button has the focus. Enter still presses that button.
+fn is_switch_key(event: KeyEvent) -> Bool { event.key == " " and not game.current.is_over() }
+
+fn key_down(event: KeyEvent) {
+  if is_switch_key(event) { return controls.press_key(event) }
+  shortcut = @listener.press(event, commands) else return
+  if event.repeat { return }
+  match shortcut {
+    :pause => game.toggle_pause()
+    :start_over => game.start_over()
+  }
+}
 
 view Page() {
-  <main>
-    <h1>"The Zipper Yard"</h1>
-    <Yard run={Run(first_train)} selected={:right} is_upright={false}/>
+  <main
+    on.keydown={key_down(event)}
+    on.keyup={game.release(:keyboard(event.key), event.time_stamp)}
+  >
+    <header>
+      <h1>"The Zipper Yard"</h1>
+    </header>
+    <Play/>
   </main>
 }

@@ -1,8 +1,140 @@
-import test_tabs { css, open_tab }
+import test_tabs { BrowserTab, css, open_tab, wait }
+import ./helpers { coach, is_held, play_lap, position, score }
 
 with test_tabs
 
-test "the train waits short of the switch" {
+// The first train is 3 1 4 2, and its cars reach the switch 3.28, 4.10, 4.92 and 5.74 seconds in.
+fn start() -> BrowserTab {
+  tab = open_tab("/")
+  tab.press("space")
+  tab
+}
+
+fn is_on_left(tab: BrowserTab, car: Int) -> Bool { position(tab, car).1 > 340.0 }
+fn is_on_right(tab: BrowserTab, car: Int) -> Bool { 280.0 < position(tab, car).1 < 328.0 }
+
+test "the train waits short of the switch until the button is pressed" {
   tab = open_tab("/")
   expect tab.texts(css(".wagon")) == ["3", "1", "4", "2"]
+  waiting = position(tab, 3)
+  wait(2s)
+  expect position(tab, 3) == waiting and tab.is_visible("Press to start")
+  tab.click(css("#switch"))
+  wait(1s)
+  expect position(tab, 3) != waiting and tab.is_visible("Sending right")
+}
+
+test "holding sends cars left, and releasing sends them right" {
+  tab = start()
+  play_lap(tab, [3, 1, 4, 2], [1, 2])
+  wait(600ms)
+  expect is_on_left(tab, 1) and is_on_left(tab, 2) and is_on_right(tab, 3) and is_on_right(tab, 4)
+  expect coach(tab) == "All in order. Zipping up!"
+}
+
+test "a press counts from its own moment, and not from a frame's" (is_early: Bool) {
+  tab = open_tab("/")
+  tab.set_frame_rate(5)
+  tab.press("space")
+
+  // Car 3 arrives between the frames at 3.2 and 3.4 seconds.
+  wait(if is_early { 3275ms } else { 3285ms })
+  tab.key_down("space")
+  wait(1500ms)
+  expect if is_early { is_on_left(tab, 3) } else { is_on_right(tab, 3) }
+}
+
+test "the train comes round in its new order, and faster" {
+  tab = start()
+  expect score(tab)[..3] == ["1", "1", "1.0×"]
+  play_lap(tab, [3, 1, 4, 2], [4, 2])
+  expect coach(tab) == "Par has slipped away. This order needs 2 more laps."
+  wait(6s)
+  expect tab.texts(css(".wagon")) == ["4", "2", "3", "1"]
+  expect score(tab)[..3] == ["2", "1", "1.2×"]
+}
+
+test "the switch stays left until the last hand lets go" {
+  tab = start()
+  tab.key_down("space")
+  tab.hover(css("#switch"))
+  tab.pointer_down()
+  tab.key_up("space")
+  expect is_held(tab)
+  tab.pointer_up()
+  expect not is_held(tab)
+}
+
+test "a pointer that slides off the button still lets go" {
+  tab = open_tab("/")
+  tab.point_at(css("#switch"), 100.0, 30.0)
+  tab.pointer_down()
+  tab.point_at(css("h1"), 5.0, 5.0)
+  expect is_held(tab)
+  tab.pointer_up()
+  expect not is_held(tab)
+}
+
+test "a finger on the yard holds the switch, until the touch is interrupted" {
+  tab = open_tab("/")
+  tab.finger_down(css(".ground"), 300.0, 150.0)
+  expect is_held(tab)
+  tab.cancel_touch()
+  expect not is_held(tab)
+}
+
+test "Enter holds the switch while its button has the focus" {
+  tab = open_tab("/")
+  tab.focus(css("#switch"))
+  tab.key_down("enter")
+  expect is_held(tab)
+  tab.key_up("enter")
+  expect not is_held(tab)
+}
+
+test "a pause stops the train, and there's a moment to get ready afterward" {
+  tab = start()
+  wait(2s)
+  tab.click("Pause")
+  stopped = position(tab, 3)
+  wait(10s)
+  expect coach(tab) == "Paused. Take your time to plan."
+  tab.press("space")
+  wait(600ms)
+  expect position(tab, 3) == stopped
+  wait(300ms)
+  expect 0.0 < stopped.0 - position(tab, 3).0 < 15.0
+}
+
+test "a key that's held through a pause doesn't end it, and is still held afterward" {
+  tab = start()
+  tab.key_down("space")
+  wait(1s)
+  tab.press("p")
+  tab.key_repeat("space")
+  expect tab.is_visible("Press to go on")
+  tab.press("p")
+  expect tab.is_visible("Sending left")
+}
+
+test "leaving the tab pauses the game and lets go of the switch" {
+  tab = start()
+  tab.key_down("space")
+  wait(1s)
+  tab.hide()
+  wait(1m)
+  tab.show()
+  expect tab.is_visible("Press to go on") and not is_held(tab)
+}
+
+test "starting over puts the first order back, and waits" {
+  tab = open_tab("/")
+  waiting = position(tab, 3)
+  tab.press("space")
+  play_lap(tab, [3, 1, 4, 2], [4])
+  wait(7s)
+  tab.press("r")
+  wait(1s)
+  expect tab.texts(css(".wagon")) == ["3", "1", "4", "2"]
+  expect position(tab, 3) == waiting and score(tab)[0] == "1"
 }

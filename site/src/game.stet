@@ -1,0 +1,81 @@
+// The game that's being played: the run, the hands on the switch, and the clock that drives them.
+import ./lap { Side, longest_step }
+import ./run { Run }
+import ./train { Train }
+
+const first_train = Train.of([3, 1, 4, 2]) else panic("that isn't a train")
+
+// After a pause, the player gets this long to set the switch before anything moves.
+const count_in = 700ms
+
+// Several things can hold the switch at once, and it springs back when the last lets go.
+pub type Hand = keyboard(Text) | pointer(Int)
+
+pub var current = Run(first_train)
+pub var is_rolling = false
+var hands: List<Hand> = []
+
+// The moment, on the frames' clock, up to which the train has been rolled.
+var rolled_until: F64? = none
+
+pub live selected = if @hands.is_empty() { Side.right } else { Side.left }
+pub live has_started = @current.lap.elapsed > 0 or not @current.laps.is_empty()
+
+// An event can come between two frames, so the train is first brought up to the event's own time.
+pub fn hold(hand: Hand, time: F64) {
+  roll_until(time)
+  if @current.is_over() { return }
+  if not @hands.has(hand) { @hands.push(hand) }
+  @is_rolling = true
+}
+
+pub fn release(hand: Hand, time: F64) {
+  roll_until(time)
+  @hands.retain(other => other != hand)
+}
+
+pub fn toggle_pause() {
+  if @is_rolling { pause() } else { @is_rolling = not @current.is_over() }
+}
+
+fn pause() {
+  @is_rolling = false
+  @rolled_until = none
+}
+
+// For whenever the page might not hear that a key or a finger has let go.
+pub fn step_away() {
+  pause()
+  @hands = []
+}
+
+pub fn start_over() {
+  pause()
+  @current = Run(@current.start)
+}
+
+fn roll_until(time: F64) {
+  from = @rolled_until else return
+  if time <= from { return }
+  @rolled_until = time
+  @current.roll((time.floor() - from.floor()).to_int_clamped(0, longest_step), @selected)
+  if @current.is_over() { step_away() }
+}
+
+task roll {
+  run while @is_rolling
+
+  if @has_started { await sleep(count_in) }
+  loop {
+    now = await Window.next_frame()
+    if @rolled_until is none { @rolled_until = now }
+    roll_until(now)
+  }
+}
+
+task pause_when_left {
+  loop {
+    await Window.wait_for(["blur", "visibilitychange"])
+    step_away()
+  }
+}

@@ -1,0 +1,16 @@
+.patch {
+  padding: 0.9em 1.7em 0.8em;
+  border-radius: 0.6em;
+  color: #38200c;
+  background: radial-gradient(ellipse at 40% 30%, #e3b57a, #c78f50);
+  outline: 2px dashed #7b4d20;
+  outline-offset: -0.5em;
+  box-shadow: 0 3px 8px #0007;
+  text-align: center;
+  rotate: -1deg;
+}
+
+dl { display: flex; justify-content: center; gap: 0.2em 1.7em; margin: 0; }
+dl div { display: block; }
+dt { color: inherit; font-size: 0.75em; font-weight: 700; letter-spacing: 0.12em; text-transform: uppercase; }
+dd { margin: 0; font: 700 1.9em/1.1 var(--font-heading); }

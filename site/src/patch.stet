@@ -1,0 +1,17 @@
+// The scoreboard, which is the leather patch on the jeans.
+import ./game
+import ./lap { beat }
+import ./par { par }
+
+pub view Patch() {
+  live number = game.current.lap.number
+  live start = game.current.start
+
+  <section class="patch" aria-label="Score">
+    <dl>
+      <div><dt>"Lap"</dt><dd>{@number}</dd></div>
+      <div><dt>"Par"</dt><dd>{par(@start)}</dd></div>
+      <div><dt>"Speed"</dt><dd>"{(F64(beat(1)) / F64(beat(@number))).to_fixed(1)}×"</dd></div>
+    </dl>
+  </section>
+}

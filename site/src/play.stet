@@ -1,0 +1,35 @@
+// The screen on which a train is sorted.
+import ./controls { RunButtons, SwitchButton }
+import ./game
+import ./patch { Patch }
+import ./wording
+import ./yard { Yard }
+
+pub view Play() {
+  <div class="play">
+    <div class="stage">
+      <div
+        class="ground"
+        on.pointerdown={controls.press(event)}
+        on.pointermove={}
+        on.pointerup={controls.lift(event)}
+        on.pointercancel={controls.lift(event)}
+        on.contextmenu.prevent={}
+      >
+        <Yard run={game.current} selected={game.selected} is_upright={false}/>
+      </div>
+      <div class="infield"><Patch/></div>
+    </div>
+    <p class="coach" role="status">
+      if not game.has_started {
+        "Get the cars in order, with 1 at the front."
+      } else if game.is_rolling {
+        {wording.progress(game.current)}
+      } else {
+        "Paused. Take your time to plan."
+      }
+    </p>
+    <SwitchButton/>
+    <RunButtons/>
+  </div>
+}
