@@ -3,11 +3,12 @@ import ./controls
 import ./game
 import ./play { Play }
 
-type Shortcut = pause | start_over
+type Shortcut = pause | start_over | hint
 
 const commands: List<Command<Shortcut>> = [
   Command { id: Shortcut.pause, label: "Pause or resume", keys: "p" },
   Command { id: Shortcut.start_over, label: "Start over", keys: "r" },
+  Command { id: Shortcut.hint, label: "Show or hide the hint", keys: "h" },
 ]
 
 var listener = shortcuts.Listener()
@@ -22,6 +23,7 @@ fn key_down(event: KeyEvent) {
   match shortcut {
     :pause => game.toggle_pause()
     :start_over => game.start_over()
+    :hint => game.show_hint(not game.shows_hint)
   }
 }
 

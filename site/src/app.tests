@@ -32,7 +32,8 @@ test "holding sends cars left, and releasing sends them right" {
   expect coach(tab) == "All in order. Zipping up!"
 }
 
-test "a press counts from its own moment, and not from a frame's" (is_early: Bool) {
+test "a press counts from its own moment, and not from a frame's" {
+  is_early = each(true, false)
   tab = open_tab("/")
   tab.set_frame_rate(5)
   tab.press("space")

@@ -14,6 +14,7 @@ pub type Hand = keyboard(Text) | pointer(Int)
 pub var current = Run(first_train)
 pub var is_rolling = false
 var hands: List<Hand> = []
+pub var shows_hint = false
 
 // The moment, on the frames' clock, up to which the train has been rolled.
 var rolled_until: F64? = none
@@ -52,7 +53,10 @@ pub fn step_away() {
 pub fn start_over() {
   pause()
   @current = Run(@current.start)
+  @shows_hint = false
 }
+
+pub fn show_hint(is_shown: Bool) { @shows_hint = is_shown }
 
 fn roll_until(time: F64) {
   from = @rolled_until else return

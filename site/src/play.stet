@@ -1,6 +1,8 @@
 // The screen on which a train is sorted.
 import ./controls { RunButtons, SwitchButton }
+import ./chalk
 import ./game
+import ./manifest { HintButton, Manifest }
 import ./patch { Patch }
 import ./wording
 import ./yard { Yard }
@@ -16,7 +18,7 @@ pub view Play() {
         on.pointercancel={controls.lift(event)}
         on.contextmenu.prevent={}
       >
-        <Yard run={game.current} selected={game.selected} is_upright={false}/>
+        <Yard run={game.current} selected={game.selected} marks={chalk.marks} is_upright={false}/>
       </div>
       <div class="infield"><Patch/></div>
     </div>
@@ -29,6 +31,8 @@ pub view Play() {
         "Paused. Take your time to plan."
       }
     </p>
+    <Manifest/>
+    <HintButton/>
     <SwitchButton/>
     <RunButtons/>
   </div>

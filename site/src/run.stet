@@ -64,3 +64,19 @@ pub fn Run.laps_over_par(self) -> Int? {
 
 // The total that perfect play would make, after the laps that are done.
 pub fn Run.best_finish(self) -> Int { @laps.size + par(@order) }
+
+// The branch taken by the car at this place in `order`. Between laps, they're all still to come.
+pub fn Run.side_at(self, place: Int) -> Side? {
+  if @lap.is_unzipped() { none } else { @lap.side_at(place) }
+}
+
+// The next order, if just the `planned` ones go left of the cars that are still to come.
+pub fn Run.forecast(self, planned: [Int]) -> Train {
+  var lefts = List<Int>()
+  for place, car in @order.cars {
+    goes_left = if @side_at(place) is some(side) { side == :left } else { planned.has(car) }
+    if goes_left { lefts.push(car) }
+  }
+
+  @order.after_lap(lefts)
+}

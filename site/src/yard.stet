@@ -7,7 +7,7 @@ import ./run { Run }
 import ./track { Pose, join_distance, loop_length, yard_height, yard_width }
 
 // On a tall screen the yard `is_upright`, and is drawn with a quarter turn.
-pub view Yard(run: Run, selected: Side, is_upright: Bool) {
+pub view Yard(run: Run, selected: Side, marks: [Int], is_upright: Bool) {
   live slider = motion.slider(run)
   live turn = if is_upright { 90 } else { 0 }
 
@@ -33,7 +33,12 @@ pub view Yard(run: Run, selected: Side, is_upright: Bool) {
         <Signpost side={side} is_lit={side == selected} turn={@turn}/>
       }
       for car in motion.cars(run) {
-        <Wagon car={car} hue={paint.hue(car.number, run.start.cars.size)} turn={@turn}/>
+        <Wagon
+          car={car}
+          hue={paint.hue(car.number, run.start.cars.size)}
+          is_marked={marks.has(car.number)}
+          turn={@turn}
+        />
       }
       <Switch selected={selected}/>
     </g>
@@ -108,7 +113,7 @@ view Signpost(side: Side, is_lit: Bool, turn: Int) {
   </text>
 }
 
-view Wagon(car: Car, hue: Int, turn: Int) {
+view Wagon(car: Car, hue: Int, is_marked: Bool, turn: Int) {
   live pose = car.pose()
 
   <g class="wagon" data-car={car.number} style.--hue={hue} transform={move_to(@pose)}>
@@ -124,6 +129,7 @@ view Wagon(car: Car, hue: Int, turn: Int) {
         rx="3"
       />
       <rect class="body" x="-23" y="-16" width="46" height="32" rx="7"/>
+      if is_marked { <path class="chalk" d="M-11 -25H11L0 -39Z"/> }
     </g>
     <text transform="rotate({-turn})">{car.number}</text>
   </g>

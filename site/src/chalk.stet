@@ -1,0 +1,21 @@
+// The player's plan, as chalk marks on the cars that they mean to send left. Marks are only a
+// reminder, and never move the switch.
+import ./game
+import ./par { best_lefts }
+import ./train { Train }
+
+// Marks belong to an order of the cars, so they're still there on a second try.
+var marks_by_order = Map<Train, List<Int>>()
+
+pub live marks: List<Int> = if game.shows_hint and not game.current.order.is_sorted() {
+  best_lefts(game.current.order)
+} else {
+  @marks_by_order.get(game.current.order) else []
+}
+
+// Changing one of the hint's marks makes the rest of them the player's own.
+pub fn toggle(car: Int) {
+  changed = if @marks.has(car) { @marks.filter(other => other != car) } else { @marks + [car] }
+  @marks_by_order[game.current.order] = changed
+  game.show_hint(false)
+}

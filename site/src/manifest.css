@@ -1,0 +1,32 @@
+.manifest { grid-area: manifest; font-size: 1rem; text-align: center; }
+ol { display: flex; flex-wrap: wrap; justify-content: center; gap: 0 0.45em; margin: 0; padding: 0; list-style: none; }
+li { display: grid; grid-template-rows: 2.6em 1.4em; justify-items: center; margin: 0; }
+
+.car {
+  width: 2.3em;
+  min-height: 0;
+  height: 100%;
+  justify-content: center;
+  border-radius: 0.35em;
+  color: var(--ink);
+  background: oklch(0.8 0.14 var(--hue));
+  font-size: 1.4em;
+  font-weight: 800;
+  text-align: center;
+  touch-action: manipulation;
+}
+
+.car:enabled:hover { filter: brightness(1.1); }
+.car:disabled { opacity: 0.5; }
+.car[aria-pressed="true"] { box-shadow: inset 0 0 0 3px #fff, inset 0 0 0 4.5px var(--ink); }
+
+.tag { align-self: center; padding: 0 0.4em; border-radius: 3px; font-size: max(0.7em, 9px); font-weight: 800; line-height: 1.35; text-transform: uppercase; }
+.hold { color: var(--ink); background: #fff; }
+.left { color: var(--left); }
+.right { color: var(--right); }
+
+.preview { min-height: 1.5em; max-width: none; margin: 0; color: var(--faded); }
+.preview b { color: var(--cream); word-spacing: 0.25em; }
+
+.hint { grid-area: hint; justify-self: end; }
+.hint[aria-pressed="true"] { border-color: var(--left); color: var(--left); }

@@ -1,0 +1,57 @@
+// The row of cars in which the next lap is planned.
+import icons { Icon }
+import ./chalk
+import ./game
+import ./paint
+
+pub view Manifest() {
+  live order = game.current.order
+
+  <section class="manifest" aria-label="The train, from the front">
+    <ol>
+      for place, car in @order.cars key car {
+        is_marked = chalk.marks.has(car)
+        taken = game.current.side_at(place)
+        <li>
+          <button
+            class="plain car"
+            style.--hue={paint.hue(car, @order.cars.size)}
+            aria-label="Chalk car {car}"
+            aria-pressed={is_marked}
+            disabled={taken is not none or game.current.is_coming_home()}
+            on.click={chalk.toggle(car)}
+          >
+            {car}
+          </button>
+          if taken is some(side) {
+            <span class="tag {side.name}">{side.name}</span>
+          } else if is_marked {
+            <span class="tag hold">"hold"</span>
+          }
+        </li>
+      }
+    </ol>
+    <Preview/>
+  </section>
+}
+
+view Preview() {
+  <p class="preview">
+    if not chalk.marks.is_empty() {
+      planned = game.current.forecast(chalk.marks)
+      "Follow the chalk to get " <b>{planned.cars.map(car => "{car}").join(" ")}</b>
+    } else if not game.current.is_coming_home() {
+      "To plan, chalk the cars that you mean to send left."
+    }
+  </p>
+}
+
+pub view HintButton() {
+  <button
+    class="hint"
+    aria-pressed={game.shows_hint}
+    on.click={game.show_hint(not game.shows_hint)}
+  >
+    <Icon name={icons.lightbulb}/><span class="label">"Hint"</span>
+  </button>
+}

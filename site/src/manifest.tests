@@ -1,0 +1,65 @@
+import test_tabs { BrowserTab, css, open_tab }
+import ./helpers { coach, is_held, play_lap }
+
+with test_tabs
+
+fn chalked(tab: BrowserTab) -> List<Text> {
+  in_row = tab.texts(css(".manifest [aria-pressed=true]"))
+  expect tab.texts(css(".wagon:has(.chalk)")).sorted() == in_row.sorted()
+  in_row
+}
+
+test "chalk marks the cars, and shows what the lap would make" {
+  tab = open_tab("/")
+  tab.click("Chalk car 2")
+  tab.click("Chalk car 4")
+  expect chalked(tab) == ["4", "2"]
+  expect tab.texts(css(".preview b")) == ["4 2 3 1"]
+  tab.click("Chalk car 4")
+  expect chalked(tab) == ["2"]
+  expect tab.texts(css(".preview b")) == ["2 3 1 4"]
+}
+
+test "Space after chalking a car works the switch, and leaves the mark alone" {
+  tab = open_tab("/")
+  tab.click("Chalk car 1")
+  tab.key_down("space")
+  tab.key_repeat("space")
+  expect is_held(tab)
+  tab.key_up("space")
+  expect chalked(tab) == ["1"]
+}
+
+test "Space is still heard after the car that has the focus goes by" {
+  tab = open_tab("/")
+  _ = tab.bounding_box("Chalk car 1")  // This moves the test to a real browser.
+  tab.click("Chalk car 1")
+  tab.press("space")
+  play_lap(tab, [3, 1, 4, 2], [1, 2])
+  expect coach(tab) == "All in order. Zipping up!"
+}
+
+test "the row shows where each car went, whatever was chalked, and then the new order" {
+  tab = open_tab("/")
+  tab.click("Chalk car 3")
+  tab.click("Chalk car 2")
+  tab.press("space")
+  play_lap(tab, [3, 1], [1])
+  expect tab.texts(css(".manifest .tag")) == ["right", "left", "hold"]
+  expect tab.texts(css(".preview b")) == ["1 2 3 4"]
+  play_lap(tab, [4, 2], [])
+  expect tab.texts(css(".manifest li")) == ["1", "3", "4", "2"]
+  expect chalked(tab) == []
+  tab.click("Start over")
+  expect chalked(tab) == ["3", "2"]
+}
+
+test "the hint chalks a best plan, and gives the player's own marks back" {
+  tab = open_tab("/")
+  tab.click("Chalk car 4")
+  tab.click("Hint")
+  expect chalked(tab) == ["1", "2"]
+  expect tab.texts(css(".preview b")) == ["1 2 3 4"]
+  tab.press("h")
+  expect chalked(tab) == ["4"]
+}
