@@ -1,6 +1,7 @@
 import widgets/shortcuts { Command }
 import ./controls
 import ./game
+import ./outcome { Outcome }
 import ./play { Play }
 
 type Shortcut = pause | start_over | hint
@@ -35,6 +36,6 @@ view Page() {
     <header>
       <h1>"The Zipper Yard"</h1>
     </header>
-    <Play/>
+    if game.current.is_over() { <Outcome/> } else { <Play/> }
   </main>
 }

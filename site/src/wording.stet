@@ -2,6 +2,7 @@
 import ./lap { max_laps }
 import ./par { par }
 import ./run { Run }
+import ./weave { Strand }
 
 pub fn laps(count: Int) -> Text { count.with_noun("lap", "laps") }
 
@@ -19,4 +20,32 @@ pub fn progress(run: Run) -> Text {
   }
 
   "Par has slipped away. This order needs {needed}."
+}
+
+pub fn verdict(run: Run) -> Text {
+  over = run.laps_over_par() else return "The zipper stuck"
+  if over == 0 { "Right on par!" } else { "{over} over par" }
+}
+
+pub fn summary(run: Run) -> Text {
+  (taken, fewest) = (laps(run.laps.size), par(run.start))
+  over = run.laps_over_par() else return "Still jumbled after {taken}. It can be done in {fewest}."
+  comparison = if over == 0 { "It can't be done in fewer." } else { "It can be done in {fewest}." }
+  "You sorted {run.start.cars.size} cars in {taken}. {comparison}"
+}
+
+pub fn journey(strands: [Strand]) -> Text {
+  first = strands.first() else return ""
+  moves = strands.map(strand => "{strand.side.name} to {ordinal(strand.to + 1)}").join(", then ")
+  "Car {first.car} started {ordinal(first.from + 1)}, and went {moves}."
+}
+
+// No train is long enough to need "21st".
+fn ordinal(number: Int) -> Text {
+  match number {
+    1 => "1st"
+    2 => "2nd"
+    3 => "3rd"
+    else => "{number}th"
+  }
 }

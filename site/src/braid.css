@@ -1,0 +1,45 @@
+.braid { display: block; width: 100%; margin: 0 auto 0.8rem; }
+text { dominant-baseline: central; font-weight: 700; }
+.strand, .tracer button { --color: oklch(0.8 0.14 var(--hue)); }
+
+.strand { cursor: pointer; transition: opacity 0.15s; }
+.dimmed { opacity: 0.2; }
+.strand path { fill: none; }
+.shadow { stroke: #0b1426; stroke-width: 13; }
+.yarn { stroke: var(--color); stroke-width: 8.5; }
+.sheen { stroke: #ffffff60; stroke-width: 2; }
+.bead circle { fill: var(--color); stroke: #0b1426; stroke-width: 2.5; }
+.bead text { fill: var(--ink); font-size: 18px; text-anchor: middle; }
+
+.branch rect { opacity: 0.3; }
+.branch text { font-size: 12px; text-transform: uppercase; }
+.left { fill: var(--left); text-anchor: end; }
+.right { fill: var(--right); }
+.caption { fill: var(--cream); font: 700 16px var(--font-heading); }
+.lost { fill: #ffa79c; font-size: 12px; }
+
+.tracer { display: flex; flex-wrap: wrap; align-items: center; justify-content: center; gap: 0.3rem; }
+.tracer span { margin-right: 0.4rem; color: var(--faded); }
+
+.tracer button {
+  width: 2rem;
+  height: 2rem;
+  min-height: 0;
+  justify-content: center;
+  border: 2px solid var(--color);
+  border-radius: 50%;
+  font-weight: 700;
+  text-align: center;
+}
+
+.tracer button[aria-pressed="true"] { color: var(--ink); background: var(--color); }
+.journey { min-height: 1.5em; max-width: none; margin: 0.5rem 0 0; text-align: center; }
+
+/* The threads are sewn in a lap at a time. */
+@media (prefers-reduced-motion: no-preference) {
+  .strand path { stroke-dasharray: 1; animation: sew 0.5s calc(var(--lap) * 0.5s) linear backwards; }
+}
+
+@keyframes sew {
+  from { stroke-dashoffset: 1; }
+}

@@ -1,0 +1,25 @@
+.outcome { display: grid; grid-template-columns: 19rem minmax(0, 50rem); place-content: center; align-items: start; gap: 1.2rem 2.5rem; }
+
+.verdict { position: sticky; top: 1rem; display: grid; gap: 0.7rem; padding-top: 1.5rem; }
+h2 { margin: 0; font-size: 2.3rem; line-height: 1.1; outline: none; }
+.summary { margin: 0; font-size: 1.1rem; }
+.choices { display: grid; gap: 0.5rem; margin-top: 0.6rem; }
+.choices > * { min-height: 2.8rem; font-size: 1rem; }
+
+.sampler {
+  display: grid;
+  gap: 0.8rem;
+  padding: 1.2rem 1.6rem;
+  border-radius: 14px;
+  background: #0e1a30;
+  outline: 2px dashed var(--thread);
+  outline-offset: -9px;
+  box-shadow: 0 4px 14px #0006;
+}
+
+@media (max-width: 56rem) {
+  .outcome { grid-template-columns: minmax(0, 1fr); align-content: start; }
+  .verdict { position: static; gap: 0.4rem; padding-top: 0.5rem; justify-items: center; text-align: center; }
+  .choices { display: flex; flex-wrap: wrap; justify-content: center; }
+  .sampler { padding: 1rem; }
+}

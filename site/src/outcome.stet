@@ -1,0 +1,45 @@
+// The screen that follows a run, with its verdict and its braid.
+import icons { Icon }
+import widgets/tabs
+import ./braid { Braid }
+import ./game
+import ./par { best_plan }
+import ./wording
+
+table Version | label: Str {
+  yours       | "Your run"
+  best        | "A par run"
+}
+
+pub view Outcome() {
+  var shown = Version.yours
+  live start = game.current.start
+
+  <div class="outcome">
+    <section class="verdict">
+      // The focus goes here, since a button could be pressed by a Space meant for the switch.
+      <h2 tabindex="-1" autofocus>{wording.verdict(game.current)}</h2>
+      <p class="summary">{wording.summary(game.current)}</p>
+      <div class="choices">
+        <button on.click={game.start_over()}><Icon name={icons.rotate_ccw}/>"Try again"</button>
+      </div>
+    </section>
+    <section class="sampler">
+      <tabs.Tabs
+        id="braids"
+        aria-label="Braids"
+        items={Version.all}
+        selected={@shown}
+        on.select={@shown = value}
+      >
+        view label(tab) { {tab.label} }
+      </tabs.Tabs>
+      <tabs.Panel id="braids">
+        match @shown {
+          :yours => <Braid start={@start} laps={game.current.laps}/>
+          :best => <Braid start={@start} laps={best_plan(@start)}/>
+        }
+      </tabs.Panel>
+    </section>
+  </div>
+}

@@ -1,0 +1,89 @@
+import test_tabs { BrowserTab, css, open_tab, wait }
+import ./helpers { coach, is_held, play_lap }
+
+with test_tabs
+
+// 3 1 4 2 becomes 4 2 3 1, then 4 1 2 3, and then 1 2 3 4.
+fn finish_in_three_laps() -> BrowserTab {
+  tab = open_tab("/")
+  tab.set_frame_rate(20)
+  tab.press("space")
+  play_lap(tab, [3, 1, 4, 2], [4, 2])
+  wait(5600ms)
+  play_lap(tab, [4, 2, 3, 1], [4, 1])
+  wait(5600ms)
+  play_lap(tab, [4, 1, 2, 3], [1, 2, 3])
+  wait(6s)
+  tab
+}
+
+// Reads a car's thread from the drawing, as its column, the way it swings and its next column.
+fn thread(tab: BrowserTab, car: Int) -> List<Text> {
+  List.filled_by(tab.count(css(".lap")), index => {
+    path = tab.attribute(css(".lap:nth-of-type({index + 1}) [data-car='{car}'] .yarn"), "d") else ""
+    numbers =
+      path.replace("M", "").replace("C", "").split(' ').list().filter_map(word => word.to_int())
+    (top, branch, bottom) = (numbers[0], numbers[6], numbers[12])
+    side = if branch < bottom { "left" } else { "right" }
+    "{top / 46 + 1} {side} {bottom / 46 + 1}"
+  })
+}
+
+test "the braid traces each car through every lap" {
+  tab = finish_in_three_laps()
+  expect thread(tab, 1) == ["2 right 4", "4 left 2", "2 left 1"]
+  expect thread(tab, 2) == ["4 left 2", "2 right 3", "3 left 2"]
+  expect thread(tab, 3) == ["1 right 3", "3 right 4", "4 left 3"]
+  expect thread(tab, 4) == ["3 left 1", "1 left 1", "1 right 4"]
+  expect tab.texts(css(".bead[transform='translate(0 0)']")) == ["3", "4", "4"]
+  expect tab.texts(css(".bead[transform='translate(0 150)']")) == ["1"]
+}
+
+test "the verdict counts the laps, and the braid shows where they were lost" {
+  tab = finish_in_three_laps()
+  expect tab.is_visible("2 over par")
+  expect tab.is_visible("You sorted 4 cars in 3 laps. It can be done in 1.")
+  expect tab.texts(css(".caption, .lost")) == ["Lap 1", "lost 2 laps", "Lap 2", "Lap 3"]
+}
+
+test "one car can be followed, and let go again" {
+  tab = finish_in_three_laps()
+  tab.click("Follow car 1")
+  expect tab.is_visible(
+    "Car 1 started 2nd, and went right to 4th, then left to 2nd, then left to 1st."
+  )
+  expect tab.count(css(".dimmed")) == 9 and tab.count(css(".dimmed[data-car='1']")) == 0
+  tab.click("Follow car 1")
+  expect tab.count(css(".dimmed")) == 0
+}
+
+test "a par run is there to compare with" {
+  tab = finish_in_three_laps()
+  tab.click("A par run")
+  expect thread(tab, 2) == ["4 left 2"] and thread(tab, 3) == ["1 right 3"]
+}
+
+test "a Space that's held to the end doesn't skip the braid, or stick for the next try" {
+  tab = open_tab("/")
+  tab.press("space")
+  play_lap(tab, [3, 1, 4, 2], [1, 2])
+  tab.key_down("space")
+  wait(6s)
+  tab.key_repeat("space")
+  tab.key_up("space")
+  expect tab.is_visible("Right on par!")
+  expect tab.is_visible("You sorted 4 cars in 1 lap. It can't be done in fewer.")
+  tab.click("Try again")
+  expect tab.is_visible("Press to start") and not is_held(tab)
+}
+
+test "a train that's left alone stops after ten laps" {
+  tab = open_tab("/")
+  tab.set_frame_rate(4)
+  tab.press("space")
+  wait(85s)
+  expect coach(tab) == "That was the last of your 10 laps."
+  wait(6s)
+  expect tab.is_visible("Still jumbled after 10 laps. It can be done in 1.")
+  expect thread(tab, 4) == List.filled(10, "3 right 3")
+}
