@@ -1,9 +1,14 @@
+import icons { Icon }
 import widgets/shortcuts { Command }
+import widgets/toasts
+import ./departures { Departures }
 import ./controls
+import ./dispatcher
 import ./game
 import ./outcome { Outcome }
 import ./play { Play }
 
+type OpenPanel = | departures
 type Shortcut = pause | start_over | hint
 
 const commands: List<Command<Shortcut>> = [
@@ -13,6 +18,13 @@ const commands: List<Command<Shortcut>> = [
 ]
 
 var listener = shortcuts.Listener()
+var open_panel: OpenPanel? = none
+
+fn open(panel: OpenPanel) {
+  game.step_away()
+  dispatcher.check_date()
+  @open_panel = panel
+}
 
 // During play, Space is the switch whichever button has the focus. Enter still presses that button.
 fn is_switch_key(event: KeyEvent) -> Bool { event.key == " " and not game.current.is_over() }
@@ -35,7 +47,12 @@ view Page() {
   >
     <header>
       <h1>"The Zipper Yard"</h1>
+      <button on.click={open(:departures)}>
+        <Icon name={icons.train_front}/><span class="label">"Trains"</span>
+      </button>
     </header>
     if game.current.is_over() { <Outcome/> } else { <Play/> }
+    if @open_panel == OpenPanel.departures { <Departures on.close={@open_panel = none}/> }
+    <toasts.ToastList/>
   </main>
 }

@@ -1,9 +1,8 @@
 // The game that's being played: the run, the hands on the switch, and the clock that drives them.
 import ./lap { Side, longest_step }
 import ./run { Run }
+import ./timetable
 import ./train { Train }
-
-const first_train = Train.of([3, 1, 4, 2]) else panic("that isn't a train")
 
 // After a pause, the player gets this long to set the switch before anything moves.
 const count_in = 700ms
@@ -11,7 +10,7 @@ const count_in = 700ms
 // Several things can hold the switch at once, and it springs back when the last lets go.
 pub type Hand = keyboard(Text) | pointer(Int)
 
-pub var current = Run(first_train)
+pub var current = Run(timetable.services[0].train)
 pub var is_rolling = false
 var hands: List<Hand> = []
 pub var shows_hint = false
@@ -50,9 +49,11 @@ pub fn step_away() {
   @hands = []
 }
 
-pub fn start_over() {
+pub fn start_over() { load(@current.start) }
+
+pub fn load(start: Train) {
   pause()
-  @current = Run(@current.start)
+  @current = Run(start)
   @shows_hint = false
 }
 

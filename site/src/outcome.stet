@@ -2,6 +2,7 @@
 import icons { Icon }
 import widgets/tabs
 import ./braid { Braid }
+import ./dispatcher
 import ./game
 import ./par { best_plan }
 import ./wording
@@ -14,6 +15,7 @@ table Version | label: Str {
 pub view Outcome() {
   var shown = Version.yours
   live start = game.current.start
+  live made_par = game.current.laps_over_par() == 0
 
   <div class="outcome">
     <section class="verdict">
@@ -21,7 +23,13 @@ pub view Outcome() {
       <h2 tabindex="-1" autofocus>{wording.verdict(game.current)}</h2>
       <p class="summary">{wording.summary(game.current)}</p>
       <div class="choices">
-        <button on.click={game.start_over()}><Icon name={icons.rotate_ccw}/>"Try again"</button>
+        <button class.primary={@made_par} on.click={dispatcher.send_next()}>
+          <Icon name={icons.arrow_right}/>"Next train"
+        </button>
+        <button class.primary={not @made_par} on.click={game.start_over()}>
+          <Icon name={icons.rotate_ccw}/>"Try again"
+        </button>
+        <button on.click={dispatcher.copy_link()}><Icon name={icons.link}/>"Copy a link"</button>
       </div>
     </section>
     <section class="sampler">

@@ -1,4 +1,5 @@
 // The scoreboard, which is the leather patch on the jeans.
+import ./dispatcher
 import ./game
 import ./lap { beat }
 import ./par { par }
@@ -8,6 +9,7 @@ pub view Patch() {
   live start = game.current.start
 
   <section class="patch" aria-label="Score">
+    <h2>{dispatcher.service.name}</h2>
     <dl>
       <div><dt>"Lap"</dt><dd>{@number}</dd></div>
       <div><dt>"Par"</dt><dd>{par(@start)}</dd></div>

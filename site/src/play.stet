@@ -1,6 +1,7 @@
 // The screen on which a train is sorted.
 import ./controls { RunButtons, SwitchButton }
 import ./chalk
+import ./dispatcher
 import ./game
 import ./manifest { HintButton, Manifest }
 import ./patch { Patch }
@@ -24,7 +25,7 @@ pub view Play() {
     </div>
     <p class="coach" role="status">
       if not game.has_started {
-        "Get the cars in order, with 1 at the front."
+        {dispatcher.service.advice}
       } else if game.is_rolling {
         {wording.progress(game.current)}
       } else {

@@ -1,0 +1,65 @@
+// The board from which a train is picked.
+import icons { Icon }
+import ./dispatcher
+import ./game
+import ./paint
+import ./panel { Panel }
+import ./par { par }
+import ./timetable { ShuffleSize }
+import ./train { Train, max_cars }
+
+var shuffle_size: ShuffleSize = 8
+
+pub view Departures(on.close) {
+  <Panel title="Pick a train" on.close={on.close()}>
+    <ul>
+      for index, service in timetable.services {
+        <Departure name="{index + 1}. {service.name}" listed={service.train} on.pick={on.close()}/>
+      }
+      <Departure
+        name="Today's Train"
+        listed={timetable.daily(dispatcher.today)}
+        on.pick={on.close()}
+      />
+      <li class="shuffle">
+        <label>
+          "{@shuffle_size} cars"
+          <input
+            type="range"
+            min="3"
+            max={max_cars}
+            aria-label="Cars to shuffle"
+            value={edit @shuffle_size}
+          />
+        </label>
+        <button
+          on.click={
+            dispatcher.send_shuffled(@shuffle_size)
+            on.close()
+          }
+        >
+          <Icon name={icons.shuffle}/>"Shuffle"
+        </button>
+      </li>
+    </ul>
+  </Panel>
+}
+
+view Departure(name: Str, listed: Train, on.pick) {
+  <li>
+    <button
+      class="plain departure"
+      aria-current={if listed == game.current.start { "true" }}
+      on.click={
+        dispatcher.send(listed)
+        on.pick()
+      }
+    >
+      <strong>{name}</strong>
+      <span class="cars" aria-hidden="true">
+        for car in listed.cars { <i style.--hue={paint.hue(car, listed.cars.size)}></i> }
+      </span>
+      <small>"{listed.cars.size} cars, par {par(listed)}"</small>
+    </button>
+  </li>
+}

@@ -1,0 +1,76 @@
+import test_tabs { BrowserTab, css, open_tab, wait }
+import ./helpers { is_held, play_lap, score }
+
+with test_tabs
+
+fn cars(tab: BrowserTab) -> Text { tab.texts(css(".wagon")).join("-") }
+fn name(tab: BrowserTab) -> Text { tab.texts(css(".patch h2")).join("") }
+
+fn pick(tab: BrowserTab, title: Str) {
+  tab.click("Trains")
+  tab.click(css(".departure", showing: title))
+}
+
+test "a train that's picked is in the address, and Back returns to the one before" {
+  tab = open_tab("/")
+  pick(tab, "Double Seam")
+  expect tab.address() == "/?train=3-5-1-4-2" and cars(tab) == "3-5-1-4-2"
+  expect name(tab) == "Double Seam" and score(tab)[1] == "2"
+  tab.back()
+  expect name(tab) == "First Stitch" and cars(tab) == "3-1-4-2"
+}
+
+test "the board gives each train's length and par" {
+  tab = open_tab("/")
+  tab.click("Trains")
+  expect tab.texts(css(".departure small"))[1..4]
+    == ["7 cars, par 1", "5 cars, par 2", "7 cars, par 2"]
+}
+
+test "opening the board pauses the run, and closing it loses nothing" {
+  tab = open_tab("/")
+  tab.key_down("space")
+  wait(3500ms)
+  tab.click("Trains")
+  wait(20s)
+  tab.press("escape")
+  expect tab.is_visible("Press to go on") and not is_held(tab)
+  expect tab.texts(css(".manifest .tag")) == ["left"]
+}
+
+test "a shuffle has as many cars as were asked for, and survives a reload" {
+  tab = open_tab("/")
+  tab.click("Trains")
+  tab.type("Cars to shuffle", "11")
+  tab.click("Shuffle")
+  drawn = cars(tab)
+  tab.reload()
+  expect cars(tab) == drawn and tab.count(css(".wagon")) == 11 and name(tab) == "A Special"
+}
+
+test "today's train is the same for everyone, and changes overnight" {
+  (mine, yours) = (open_tab("/"), open_tab("/", browser: "phone"))
+  pick(mine, "Today's Train")
+  pick(yours, "Today's Train")
+  expect cars(mine) == cars(yours)
+  wait(24h)
+  pick(mine, "Today's Train")
+  expect cars(mine) != cars(yours) and name(mine) == "Today's Train"
+}
+
+test "a broken link says so, and gives a train that can be played" {
+  tab = open_tab("/?train=1-1-2")
+  expect tab.is_visible("That link has no train to sort, so here's another.")
+  expect cars(tab) == "3-1-4-2"
+}
+
+test "after a run, the train can be shared and the next one sent for" {
+  tab = open_tab("/")
+  tab.press("space")
+  play_lap(tab, [3, 1, 4, 2], [1, 2])
+  wait(6s)
+  tab.click("Copy a link")
+  expect (tab.copied() else "").ends_with("/?train=3-1-4-2")
+  tab.click("Next train")
+  expect name(tab) == "The Milk Run" and tab.is_visible("Press to start")
+}

@@ -1,0 +1,106 @@
+// The trains that there are to sort: ten with names, one for each day, and any other shuffle.
+import random
+import time
+import ./train { Train, max_cars }
+
+pub data Service { key name: Text, train: Train, advice: Text }
+
+const plain_advice = "Get the cars in order, with 1 at the front."
+
+pub const services: List<Service> = [
+  service(
+    "First Stitch",
+    [3, 1, 4, 2],
+    "Get the cars in order. The left branch leaves first, so hold for cars 1 and 2.",
+  ),
+  service(
+    "The Milk Run",
+    [4, 1, 5, 2, 6, 7, 3],
+    "Two chains are tangled here, 1 2 3 and 4 5 6 7. Pull them apart.",
+  ),
+  service(
+    "Double Seam",
+    [3, 5, 1, 4, 2],
+    "The chains are 1 2, then 3 4, then 5. Join two now, and the third next lap.",
+  ),
+  service(
+    "The Branch Line",
+    [7, 3, 1, 5, 6, 2, 4],
+    "There are four chains. Send the first and third left, and they join in pairs.",
+  ),
+  service(
+    "The Night Mail",
+    [9, 7, 3, 1, 4, 10, 5, 6, 2, 8],
+    "Count up from 1. A new chain starts when the next number is nearer the front.",
+  ),
+  service(
+    "Herringbone",
+    [5, 2, 4, 7, 1, 6, 3],
+    "A good lap can look like a mess. Pause between laps if you need to think.",
+  ),
+  service(
+    "Inside Out",
+    [8, 7, 6, 5, 4, 3, 2, 1],
+    "In a backward train, every car is a chain of its own.",
+  ),
+  service(
+    "The Long Haul",
+    [4, 1, 8, 11, 6, 3, 7, 5, 2, 10, 9],
+    "Seven chains can become four, then two, then one.",
+  ),
+  service(
+    "Tight Fit",
+    [8, 5, 10, 12, 4, 2, 9, 7, 6, 3, 11, 1],
+    "Eight chains in three laps leaves no room for a slip.",
+  ),
+  service(
+    "The Great Snarl",
+    [10, 7, 12, 6, 2, 5, 4, 9, 3, 11, 8, 1],
+    "No train in this yard needs more laps than this one.",
+  ),
+]
+
+fn service(name: Str, cars: [Int], advice: Str) -> Service {
+  Service { name, train: Train.of(cars) else panic("{name} isn't a train"), advice }
+}
+
+pub fn service_for(wanted: Train, today: time.Date) -> Service {
+  if services.first_where(it => it.train == wanted) is some(found) { return found }
+  name = if wanted == daily(today) { "Today's Train" } else { "A Special" }
+  Service { name, train: wanted, advice: plain_advice }
+}
+
+// The named train that comes after this one, if there is one.
+pub fn after(current: Train) -> Train? {
+  index = try services.find_where(it => it.train == current)
+  (try services.get(index + 1)).train
+}
+
+pub type ShuffleSize = Int where 3 <= it <= max_cars
+
+pub fn shuffled(size: ShuffleSize, seed: Int) -> Train {
+  claim not result.is_sorted()
+
+  var cars = List.filled_by(size, place => place + 1), rng = random.new(seed)
+  loop {
+    rng.shuffle(edit cars)
+    drawn = Train.of(cars) else panic("a shuffle loses no car")
+    if not drawn.is_sorted() { return drawn }
+  }
+}
+
+pub fn daily(date: time.Date) -> Train { shuffled(10, date.day_number()) }
+
+// A train as it's written in a link, such as "3-1-4-2".
+pub fn code(written: Train) -> Text { written.cars.map(car => "{car}").join("-") }
+
+// A train that's already in order is refused, since there'd be nothing to play.
+pub fn from_code(text: Str) -> Train? {
+  claim if result is some(found) { not found.is_sorted() }
+
+  var cars = List<Int>()
+  for word in text.split('-') { cars.push(try word.to_int()) }
+
+  found = try Train.of(cars)
+  if found.is_sorted() { none } else { found }
+}
