@@ -2,6 +2,8 @@
 import icons { Icon }
 import ./dispatcher
 import ./game
+import ./stars { Stars }
+import ./saved
 import ./paint
 import ./panel { Panel }
 import ./par { par }
@@ -56,6 +58,7 @@ view Departure(name: Str, listed: Train, on.pick) {
       }
     >
       <strong>{name}</strong>
+      <Stars count={saved.scores.stars(listed)}/>
       <span class="cars" aria-hidden="true">
         for car in listed.cars { <i style.--hue={paint.hue(car, listed.cars.size)}></i> }
       </span>

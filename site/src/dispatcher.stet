@@ -4,10 +4,15 @@ import router
 import time
 import widgets/toasts
 import ./game
+import ./saved
 import ./timetable { ShuffleSize }
 import ./train { Train }
 
 pub var today = local_date()
+
+// This is for an address that names no train. It's settled once, so that Back returns to it.
+var home_train = saved.scores.next_to_sort() else timetable.daily(local_date())
+
 pub live service = timetable.service_for(game.current.start, @today)
 
 fn local_date() -> time.Date { time.date(Clock.now() + 1m * Window.utc_offset_minutes()) }
@@ -32,7 +37,7 @@ pub fn send_next() {
 task follow_address {
   restart on router.url
 
-  linked = linked_train() else timetable.services[0].train
+  linked = linked_train() else @home_train
   if linked != game.current.start { game.load(linked) }
 }
 

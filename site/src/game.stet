@@ -1,6 +1,7 @@
 // The game that's being played: the run, the hands on the switch, and the clock that drives them.
 import ./lap { Side, longest_step }
 import ./run { Run }
+import ./saved
 import ./timetable
 import ./train { Train }
 
@@ -14,6 +15,7 @@ pub var current = Run(timetable.services[0].train)
 pub var is_rolling = false
 var hands: List<Hand> = []
 pub var shows_hint = false
+pub var has_used_hint = false
 
 // The moment, on the frames' clock, up to which the train has been rolled.
 var rolled_until: F64? = none
@@ -55,16 +57,30 @@ pub fn load(start: Train) {
   pause()
   @current = Run(start)
   @shows_hint = false
+  @has_used_hint = false
 }
 
-pub fn show_hint(is_shown: Bool) { @shows_hint = is_shown }
+pub fn show_hint(is_shown: Bool) {
+  if @current.is_coming_home() { return }
+  @shows_hint = is_shown
+  if is_shown { @has_used_hint = true }
+}
 
 fn roll_until(time: F64) {
   from = @rolled_until else return
   if time <= from { return }
   @rolled_until = time
+  passed = @current.lap.passed
   @current.roll((time.floor() - from.floor()).to_int_clamped(0, longest_step), @selected)
+  if @current.lap.passed > passed { after_car_passes() }
   if @current.is_over() { step_away() }
+}
+
+// The score is saved as the last car passes, in case the player doesn't wait for the braid.
+fn after_car_passes() {
+  if @current.order.is_sorted() and not @has_used_hint {
+    saved.enter_score(@current.start, @current.lap.number)
+  }
 }
 
 task roll {

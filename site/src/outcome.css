@@ -2,6 +2,9 @@
 
 .verdict { position: sticky; top: 1rem; display: grid; gap: 0.7rem; padding-top: 1.5rem; }
 h2 { margin: 0; font-size: 2.3rem; line-height: 1.1; outline: none; }
+.service { margin: 0; color: var(--left); font-weight: 700; letter-spacing: 0.12em; text-transform: uppercase; }
+.award { font-size: 2.6rem; line-height: 1; }
+.hinted { margin: 0; color: var(--faded); }
 .summary { margin: 0; font-size: 1.1rem; }
 .choices { display: grid; gap: 0.5rem; margin-top: 0.6rem; }
 .choices > * { min-height: 2.8rem; font-size: 1rem; }

@@ -4,6 +4,8 @@ import widgets/tabs
 import ./braid { Braid }
 import ./dispatcher
 import ./game
+import ./logbook { stars_for }
+import ./stars { Stars }
 import ./par { best_plan }
 import ./wording
 
@@ -15,12 +17,18 @@ table Version | label: Str {
 pub view Outcome() {
   var shown = Version.yours
   live start = game.current.start
-  live made_par = game.current.laps_over_par() == 0
+  live made_par = game.current.laps_over_par() == 0 and not game.has_used_hint
 
   <div class="outcome">
     <section class="verdict">
+      <p class="service">{dispatcher.service.name}</p>
       // The focus goes here, since a button could be pressed by a Space meant for the switch.
       <h2 tabindex="-1" autofocus>{wording.verdict(game.current)}</h2>
+      if game.has_used_hint {
+        <p class="hinted">"You had a hint. Sort it without one to earn stars."</p>
+      } else {
+        <div class="award"><Stars count={stars_for(game.current.laps_over_par())}/></div>
+      }
       <p class="summary">{wording.summary(game.current)}</p>
       <div class="choices">
         <button class.primary={@made_par} on.click={dispatcher.send_next()}>

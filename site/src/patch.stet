@@ -1,6 +1,7 @@
 // The scoreboard, which is the leather patch on the jeans.
 import ./dispatcher
 import ./game
+import ./saved
 import ./lap { beat }
 import ./par { par }
 
@@ -14,6 +15,7 @@ pub view Patch() {
       <div><dt>"Lap"</dt><dd>{@number}</dd></div>
       <div><dt>"Par"</dt><dd>{par(@start)}</dd></div>
       <div><dt>"Speed"</dt><dd>"{(F64(beat(1)) / F64(beat(@number))).to_fixed(1)}×"</dd></div>
+      if saved.scores.best(@start) is some(best) { <div><dt>"Best"</dt><dd>{best}</dd></div> }
     </dl>
   </section>
 }

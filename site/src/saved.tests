@@ -1,0 +1,74 @@
+import test_tabs { BrowserTab, css, open_blank_tab, open_tab, wait }
+import ./helpers { play_lap, score }
+
+with test_tabs
+
+const first_train = "/?train=3-1-4-2"
+
+fn sort_first_train(tab: BrowserTab, wasted_laps: Int = 0) {
+  tab.set_frame_rate(10)
+  tab.press("space")
+  for _ in 0..wasted_laps {
+    play_lap(tab, [3, 1, 4, 2], [])
+    wait(5600ms)
+  }
+
+  play_lap(tab, [3, 1, 4, 2], [1, 2])
+}
+
+test "par earns three stars, one over earns two, and any other finish earns one" {
+  (wasted_laps, stars) = each((0, 3), (1, 2), (2, 1))
+  tab = open_tab("/")
+  sort_first_train(tab, wasted_laps: wasted_laps)
+  wait(6s)
+  expect tab.name_of(css(".award .stars")) == "{stars} of 3 stars"
+  tab.click("Trains")
+  expect tab.name_of(css("li:nth-child(1) .stars")) == "{stars} of 3 stars"
+  expect tab.name_of(css("li:nth-child(2) .stars")) == "0 of 3 stars"
+}
+
+test "a score is saved without waiting for the braid, and the next visit moves on" {
+  tab = open_tab("/")
+  sort_first_train(tab)
+  tab.reload()
+  expect tab.is_visible("The Milk Run")
+  tab.visit(first_train)
+  expect score(tab) == ["1", "1", "1.0×", "1"]
+}
+
+test "the best score only gets better, whichever tab makes it" {
+  (one, other) = (open_tab(first_train), open_tab(first_train))
+  sort_first_train(one, wasted_laps: 1)
+  expect score(other)[3] == "2"
+  sort_first_train(other)
+  one.click("Try again")
+  sort_first_train(one, wasted_laps: 2)
+  expect score(one)[3] == "1"
+}
+
+test "a run with a hint earns nothing, even if the hint was put away, but the next try does" {
+  tab = open_tab("/")
+  tab.click("Hint")
+  tab.click("Hint")
+  sort_first_train(tab)
+  wait(6s)
+  expect tab.is_visible("You had a hint. Sort it without one to earn stars.")
+  tab.click("Try again")
+  expect score(tab).size == 3
+  sort_first_train(tab)
+
+  // Asking for a hint once the train is sorted costs nothing.
+  tab.press("h")
+  wait(6s)
+  expect tab.name_of(css(".award .stars")) == "3 of 3 stars"
+}
+
+test "the game can be played when what's saved is damaged and the storage is full" {
+  tab = open_blank_tab()
+  tab.store(:local, "logbook", `{"fewest_laps": {"3-1-4-2": -5}}`)
+  tab.set_storage_full(true)
+  tab.visit("/")
+  sort_first_train(tab)
+  wait(6s)
+  expect tab.is_visible("Right on par!")
+}
