@@ -5,6 +5,7 @@ import ./departures { Departures }
 import ./controls
 import ./dispatcher
 import ./game
+import ./saved
 import ./outcome { Outcome }
 import ./play { Play }
 
@@ -49,6 +50,9 @@ view Page() {
       <h1>"The Zipper Yard"</h1>
       <button on.click={open(:departures)}>
         <Icon name={icons.train_front}/><span class="label">"Trains"</span>
+      </button>
+      <button aria-label="Sound" aria-pressed={saved.has_sound} on.click={saved.toggle_sound()}>
+        <Icon name={if saved.has_sound { icons.volume_2 } else { icons.volume_x }}/>
       </button>
     </header>
     if game.current.is_over() { <Outcome/> } else { <Play/> }

@@ -2,6 +2,7 @@
 import ./lap { Side, longest_step }
 import ./run { Run }
 import ./saved
+import ./sound
 import ./timetable
 import ./train { Train }
 
@@ -25,6 +26,7 @@ pub live has_started = @current.lap.elapsed > 0 or not @current.laps.is_empty()
 
 // An event can come between two frames, so the train is first brought up to the event's own time.
 pub fn hold(hand: Hand, time: F64) {
+  sound.wake()
   roll_until(time)
   if @current.is_over() { return }
   if not @hands.has(hand) { @hands.push(hand) }
@@ -32,6 +34,8 @@ pub fn hold(hand: Hand, time: F64) {
 }
 
 pub fn release(hand: Hand, time: F64) {
+  if not @hands.has(hand) { return }
+  sound.wake()
   roll_until(time)
   @hands.retain(other => other != hand)
 }
@@ -72,12 +76,15 @@ fn roll_until(time: F64) {
   @rolled_until = time
   passed = @current.lap.passed
   @current.roll((time.floor() - from.floor()).to_int_clamped(0, longest_step), @selected)
-  if @current.lap.passed > passed { after_car_passes() }
+  if @current.lap.passed > passed { after_car_passes(@current.lap.train.cars[passed]) }
   if @current.is_over() { step_away() }
 }
 
-// The score is saved as the last car passes, in case the player doesn't wait for the braid.
-fn after_car_passes() {
+fn after_car_passes(car: Int) {
+  sound.play_car(car)
+  if @current.lap.is_unzipped() { sound.play_train(@current.order.cars) }
+
+  // The score is saved as the last car passes, in case the player doesn't wait for the braid.
   if @current.order.is_sorted() and not @has_used_hint {
     saved.enter_score(@current.start, @current.lap.number)
   }

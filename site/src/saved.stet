@@ -5,9 +5,13 @@ import ./logbook { Logbook }
 import ./train { Train }
 
 live logbook_slot = storage.slot("logbook", Logbook {})
+live sound_slot = storage.slot("sound", true)
 
 pub live scores = @logbook_slot.value
+pub live has_sound = @sound_slot.value
 
 pub fn enter_score(start: Train, laps: LapNumber) {
   @logbook_slot.change(it => it.enter(start, laps))
 }
+
+pub fn toggle_sound() { @sound_slot.set(not @has_sound) }

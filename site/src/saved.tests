@@ -72,3 +72,11 @@ test "the game can be played when what's saved is damaged and the storage is ful
   wait(6s)
   expect tab.is_visible("Right on par!")
 }
+
+test "the sound stays off once it's turned off" {
+  tab = open_tab("/")
+  expect tab.attribute("Sound", "aria-pressed") == "true"
+  tab.click("Sound")
+  tab.reload()
+  expect tab.attribute("Sound", "aria-pressed") == "false"
+}

@@ -1,0 +1,50 @@
+// Each car has a note, so that a sorted train plays a rising scale.
+import browser
+import ./saved
+
+const pentatonic = [0, 2, 4, 7, 9]
+const middle_c = 261.63
+
+var audio: AudioContext? = none
+
+// A browser only lets sound begin during a press, so the switch calls this.
+pub fn wake() {
+  if not saved.has_sound { return }
+  if @audio is none and window.supports("AudioContext") { @audio = AudioContext() }
+  resume()
+}
+
+action resume() {
+  restart if running
+
+  context = @audio else return
+  await context.resume()
+}
+
+pub fn play_car(car: Int) { ring(car, 0.0) }
+
+pub fn play_train(cars: [Int]) {
+  for place, car in cars { ring(car, 0.9 + 0.11 * F64(place)) }
+}
+
+fn frequency(car: Int) -> F64 {
+  semitones = 12 * ((car - 1) / pentatonic.size) + pentatonic[(car - 1) % pentatonic.size]
+  middle_c * 2.0.pow(F64(semitones) / 12.0)
+}
+
+fn ring(car: Int, delay_seconds: F64) {
+  context = @audio else return
+  if not saved.has_sound { return }
+  start = context.current_time + delay_seconds
+  tone = OscillatorNode(context, frequency: frequency(car), type: :triangle)
+  volume = GainNode(context)
+  volume.gain.set_value_at_time(0.16, start)
+  volume.gain.exponential_ramp_to_value_at_time(0.001, start + 0.6)
+  tone.connect(volume)
+  volume.connect(context.destination)
+  tone.start(start)
+  tone.stop(start + 0.6)
+}
+
+// Car 5 is concert A, and car 10 is an octave above it.
+expect frequency(5).round() == 440.0 and frequency(10).round() == 880.0
