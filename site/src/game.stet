@@ -26,7 +26,7 @@ pub live has_started = @current.lap.elapsed > 0 or not @current.laps.is_empty()
 
 // An event can come between two frames, so the train is first brought up to the event's own time.
 pub fn hold(hand: Hand, time: F64) {
-  sound.wake()
+  sound.play_switch()
   roll_until(time)
   if @current.is_over() { return }
   if not @hands.has(hand) { @hands.push(hand) }
@@ -35,7 +35,7 @@ pub fn hold(hand: Hand, time: F64) {
 
 pub fn release(hand: Hand, time: F64) {
   if not @hands.has(hand) { return }
-  sound.wake()
+  sound.play_switch()
   roll_until(time)
   @hands.retain(other => other != hand)
 }

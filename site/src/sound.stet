@@ -7,24 +7,17 @@ const middle_c = 261.63
 
 var audio: AudioContext? = none
 
-// A browser only lets sound begin during a press, so the switch calls this.
-pub fn wake() {
+// A browser only lets sound begin during a press or a release, so the switch makes the first one.
+pub fn play_switch() {
   if not saved.has_sound { return }
   if @audio is none and window.supports("AudioContext") { @audio = AudioContext() }
-  resume()
+  ring(110.0, seconds: 0.06)
 }
 
-action resume() {
-  restart if running
-
-  context = @audio else return
-  await context.resume()
-}
-
-pub fn play_car(car: Int) { ring(car, 0.0) }
+pub fn play_car(car: Int) { ring(frequency(car)) }
 
 pub fn play_train(cars: [Int]) {
-  for place, car in cars { ring(car, 0.9 + 0.11 * F64(place)) }
+  for place, car in cars { ring(frequency(car), delay: 0.9 + 0.11 * F64(place)) }
 }
 
 fn frequency(car: Int) -> F64 {
@@ -32,18 +25,18 @@ fn frequency(car: Int) -> F64 {
   middle_c * 2.0.pow(F64(semitones) / 12.0)
 }
 
-fn ring(car: Int, delay_seconds: F64) {
+fn ring(hertz: F64, delay: F64 = 0.0, seconds: F64 = 0.6) {
   context = @audio else return
   if not saved.has_sound { return }
-  start = context.current_time + delay_seconds
-  tone = OscillatorNode(context, frequency: frequency(car), type: :triangle)
+  start = context.current_time + delay
+  tone = OscillatorNode(context, frequency: hertz, type: :triangle)
   volume = GainNode(context)
   volume.gain.set_value_at_time(0.16, start)
-  volume.gain.exponential_ramp_to_value_at_time(0.001, start + 0.6)
+  volume.gain.exponential_ramp_to_value_at_time(0.001, start + seconds)
   tone.connect(volume)
   volume.connect(context.destination)
   tone.start(start)
-  tone.stop(start + 0.6)
+  tone.stop(start + seconds)
 }
 
 // Car 5 is concert A, and car 10 is an octave above it.
