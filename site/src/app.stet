@@ -1,15 +1,17 @@
 import icons { Icon }
 import widgets/shortcuts { Command }
 import widgets/toasts
+import widgets/tooltips
 import ./departures { Departures }
 import ./controls
 import ./dispatcher
 import ./game
+import ./help { Help }
 import ./saved
 import ./outcome { Outcome }
 import ./play { Play }
 
-type OpenPanel = | departures
+type OpenPanel = departures | help
 type Shortcut = pause | start_over | hint
 
 const commands: List<Command<Shortcut>> = [
@@ -51,12 +53,19 @@ view Page() {
       <button on.click={open(:departures)}>
         <Icon name={icons.train_front}/><span class="label">"Trains"</span>
       </button>
+      <button on.click={open(:help)}>
+        <Icon name={icons.book_open}/><span class="label">"How to play"</span>
+      </button>
       <button aria-label="Sound" aria-pressed={saved.has_sound} on.click={saved.toggle_sound()}>
         <Icon name={if saved.has_sound { icons.volume_2 } else { icons.volume_x }}/>
       </button>
     </header>
     if game.current.is_over() { <Outcome/> } else { <Play/> }
     if @open_panel == OpenPanel.departures { <Departures on.close={@open_panel = none}/> }
+    if @open_panel == OpenPanel.help {
+      <Help on.close={@open_panel = none}><shortcuts.Sheet commands={commands}/></Help>
+    }
+    <tooltips.Tooltips/>
     <toasts.ToastList/>
   </main>
 }

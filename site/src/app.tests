@@ -139,3 +139,13 @@ test "starting over puts the first order back, and waits" {
   expect tab.texts(css(".wagon")) == ["3", "1", "4", "2"]
   expect position(tab, 3) == waiting and score(tab)[0] == "1"
 }
+
+test "the help pauses the game, and its example takes two laps" {
+  tab = start()
+  wait(1s)
+  tab.click("How to play")
+  tab.click("The trick to making par")
+  expect tab.texts(css(".caption")) == ["Lap 1", "Lap 2"]
+  tab.click("Close")
+  expect tab.is_visible("Press to go on")
+}

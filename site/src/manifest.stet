@@ -49,6 +49,7 @@ view Preview() {
 pub view HintButton() {
   <button
     class="hint"
+    data-tip="Chalks a best lap for you, but the run earns no stars"
     aria-pressed={game.shows_hint}
     on.click={game.show_hint(not game.shows_hint)}
   >

@@ -1,0 +1,5 @@
+.help { display: grid; gap: 0.9rem; font-size: 1rem; }
+p, ul { max-width: none; margin: 0; }
+li + li { margin-top: 0.35rem; }
+b, summary { color: var(--left); }
+details p { margin: 0.6rem 0; }

@@ -1,0 +1,51 @@
+// How to play, and how to make par.
+import ./braid { Braid }
+import ./lap { max_laps }
+import ./panel { Panel }
+import ./par { best_plan }
+import ./train { Train }
+
+const example = Train.of([4, 1, 6, 3, 5, 2]) else panic("the example isn't a train")
+
+// The children are the list of shortcuts.
+pub view Help(children: view(), on.close) {
+  <Panel title="How to play" on.close={on.close()}>
+    <div class="help">
+      <p>
+        "Sort the train, with car 1 at the front, in as few laps as you can. Par is the fewest possible."
+      </p>
+      <ul>
+        <li>
+          <b>"Hold"</b>
+          " the button, the yard or Space to send cars to the train's left. "
+          <b>"Release"</b>
+          " to send them right."
+        </li>
+        <li>"A car takes its branch as its white front wheels reach the brass slider."</li>
+        <li>
+          "The left string leaves first and the right follows. Then they come round again, faster, for up to {max_laps} laps."
+        </li>
+        <li>"Press a number to chalk that car as a reminder, and pause whenever you like."</li>
+        <li>"The hint chalks a best lap for you, but that run earns no stars."</li>
+      </ul>
+      <details>
+        <summary>"The trick to making par"</summary>
+        <p>
+          "Find car 1, then 2, then 3, moving back along the train. Whenever the next number is nearer the front, a new "
+          <b>"chain"</b>
+          " starts. Send the first chain left, the second right, the third left, and so on. They join in pairs, so each lap halves their number."
+        </p>
+        <p>
+          "This train has four chains: "
+          <b>"1 2"</b> ", "
+          <b>"3"</b> ", "
+          <b>"4 5"</b>
+          " and "
+          <b>"6"</b> "."
+        </p>
+        <Braid start={example} laps={best_plan(example)}/>
+      </details>
+      children()
+    </div>
+  </Panel>
+}
