@@ -1,11 +1,11 @@
-import test_tabs { BrowserTab, css, open_tab, wait }
-import ./helpers { coach, is_held, play_lap, position, score }
+import test_tabs { BrowserTab, css, wait }
+import ./helpers { coach, is_held, open_game, play_lap, position, score }
 
 with test_tabs
 
 // The first train is 3 1 4 2, and its cars reach the switch 3.28, 4.10, 4.92 and 5.74 seconds in.
 fn start() -> BrowserTab {
-  tab = open_tab("/")
+  tab = open_game("/")
   tab.press("space")
   tab
 }
@@ -14,7 +14,7 @@ fn is_on_left(tab: BrowserTab, car: Int) -> Bool { position(tab, car).1 > 340.0 
 fn is_on_right(tab: BrowserTab, car: Int) -> Bool { 280.0 < position(tab, car).1 < 328.0 }
 
 test "the train waits short of the switch until the button is pressed" {
-  tab = open_tab("/")
+  tab = open_game("/")
   expect tab.texts(css(".wagon")) == ["3", "1", "4", "2"]
   waiting = position(tab, 3)
   wait(2s)
@@ -34,7 +34,7 @@ test "holding sends cars left, and releasing sends them right" {
 
 test "a press counts from its own moment, and not from a frame's" {
   is_early = each(true, false)
-  tab = open_tab("/")
+  tab = open_game("/")
   tab.set_frame_rate(5)
   tab.press("space")
 
@@ -67,7 +67,7 @@ test "the switch stays left until the last hand lets go" {
 }
 
 test "a pointer that slides off the button still lets go" {
-  tab = open_tab("/")
+  tab = open_game("/")
   tab.point_at(css("#switch"), 100.0, 30.0)
   tab.pointer_down()
   tab.point_at(css("h1"), 5.0, 5.0)
@@ -77,7 +77,7 @@ test "a pointer that slides off the button still lets go" {
 }
 
 test "a finger on the yard holds the switch, until the touch is interrupted" {
-  tab = open_tab("/")
+  tab = open_game("/")
   tab.finger_down(css(".ground"), 300.0, 150.0)
   expect is_held(tab)
   tab.cancel_touch()
@@ -85,7 +85,7 @@ test "a finger on the yard holds the switch, until the touch is interrupted" {
 }
 
 test "Enter holds the switch while its button has the focus" {
-  tab = open_tab("/")
+  tab = open_game("/")
   tab.focus(css("#switch"))
   tab.key_down("enter")
   expect is_held(tab)
@@ -129,7 +129,7 @@ test "leaving the tab pauses the game and lets go of the switch" {
 }
 
 test "starting over puts the first order back, and waits" {
-  tab = open_tab("/")
+  tab = open_game("/")
   waiting = position(tab, 3)
   tab.press("space")
   play_lap(tab, [3, 1, 4, 2], [4])

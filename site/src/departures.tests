@@ -1,5 +1,5 @@
-import test_tabs { BrowserTab, css, open_tab, wait }
-import ./helpers { is_held, play_lap, score }
+import test_tabs { BrowserTab, css, wait }
+import ./helpers { is_held, open_game, play_lap, score }
 
 with test_tabs
 
@@ -12,7 +12,7 @@ fn pick(tab: BrowserTab, title: Str) {
 }
 
 test "a train that's picked is in the address, and Back returns to the one before" {
-  tab = open_tab("/")
+  tab = open_game("/")
   pick(tab, "Double Seam")
   expect tab.address() == "/?train=3-5-1-4-2" and cars(tab) == "3-5-1-4-2"
   expect name(tab) == "Double Seam" and score(tab)[1] == "2"
@@ -21,14 +21,14 @@ test "a train that's picked is in the address, and Back returns to the one befor
 }
 
 test "the board gives each train's length and par" {
-  tab = open_tab("/")
+  tab = open_game("/")
   tab.click("Trains")
   expect tab.texts(css(".departure small"))[1..4]
     == ["7 cars, par 1", "5 cars, par 2", "7 cars, par 2"]
 }
 
 test "opening the board pauses the run, and closing it loses nothing" {
-  tab = open_tab("/")
+  tab = open_game("/")
   tab.key_down("space")
   wait(3500ms)
   tab.click("Trains")
@@ -39,7 +39,7 @@ test "opening the board pauses the run, and closing it loses nothing" {
 }
 
 test "a shuffle has as many cars as were asked for, and survives a reload" {
-  tab = open_tab("/")
+  tab = open_game("/")
   tab.click("Trains")
   tab.type("Cars to shuffle", "11")
   tab.click("Shuffle")
@@ -49,7 +49,7 @@ test "a shuffle has as many cars as were asked for, and survives a reload" {
 }
 
 test "today's train is the same for everyone, and changes overnight" {
-  (mine, yours) = (open_tab("/"), open_tab("/", browser: "phone"))
+  (mine, yours) = (open_game("/"), open_game("/", browser: "phone"))
   pick(mine, "Today's Train")
   pick(yours, "Today's Train")
   expect cars(mine) == cars(yours)
@@ -59,13 +59,13 @@ test "today's train is the same for everyone, and changes overnight" {
 }
 
 test "a broken link says so, and gives a train that can be played" {
-  tab = open_tab("/?train=1-1-2")
+  tab = open_game("/?train=1-1-2")
   expect tab.is_visible("That link has no train to sort, so here's another.")
   expect cars(tab) == "3-1-4-2"
 }
 
 test "after a run, the train can be shared and the next one sent for" {
-  tab = open_tab("/")
+  tab = open_game("/")
   tab.press("space")
   play_lap(tab, [3, 1, 4, 2], [1, 2])
   wait(6s)

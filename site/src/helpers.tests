@@ -1,5 +1,13 @@
 // Steps that the page tests share. They play as a person does, by watching the picture.
-import test_tabs { BrowserTab, becomes_true, css }
+import test_tabs { BrowserTab, becomes_true, css, open_blank_tab }
+
+// The sound is off, since it would move a test from the simulated browser to a slower, real one.
+pub fn open_game(address: Str, browser: Str = "tab") -> BrowserTab {
+  tab = open_blank_tab(browser: browser)
+  tab.store(:local, "sound", "false")
+  tab.visit(address)
+  tab
+}
 
 pub fn score(tab: BrowserTab) -> List<Text> { tab.texts(css(".patch dd")) }
 pub fn coach(tab: BrowserTab) -> Text { tab.texts(css(".coach")).join("") }

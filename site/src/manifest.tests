@@ -1,5 +1,5 @@
-import test_tabs { BrowserTab, css, open_tab }
-import ./helpers { coach, is_held, play_lap }
+import test_tabs { BrowserTab, css }
+import ./helpers { coach, is_held, open_game, play_lap }
 
 with test_tabs
 
@@ -10,7 +10,7 @@ fn chalked(tab: BrowserTab) -> List<Text> {
 }
 
 test "chalk marks the cars, and shows what the lap would make" {
-  tab = open_tab("/")
+  tab = open_game("/")
   tab.click("Chalk car 2")
   tab.click("Chalk car 4")
   expect chalked(tab) == ["4", "2"]
@@ -21,7 +21,7 @@ test "chalk marks the cars, and shows what the lap would make" {
 }
 
 test "Space after chalking a car works the switch, and leaves the mark alone" {
-  tab = open_tab("/")
+  tab = open_game("/")
   tab.click("Chalk car 1")
   tab.key_down("space")
   tab.key_repeat("space")
@@ -31,7 +31,8 @@ test "Space after chalking a car works the switch, and leaves the mark alone" {
 }
 
 test "Space is still heard after the car that has the focus goes by" {
-  tab = open_tab("/")
+  set_time_limit(120s)
+  tab = open_game("/")
   _ = tab.bounding_box("Chalk car 1")  // This moves the test to a real browser.
   tab.click("Chalk car 1")
   tab.press("space")
@@ -40,7 +41,7 @@ test "Space is still heard after the car that has the focus goes by" {
 }
 
 test "the row shows where each car went, whatever was chalked, and then the new order" {
-  tab = open_tab("/")
+  tab = open_game("/")
   tab.click("Chalk car 3")
   tab.click("Chalk car 2")
   tab.press("space")
@@ -55,7 +56,7 @@ test "the row shows where each car went, whatever was chalked, and then the new 
 }
 
 test "the hint chalks a best plan, and gives the player's own marks back" {
-  tab = open_tab("/")
+  tab = open_game("/")
   tab.click("Chalk car 4")
   tab.click("Hint")
   expect chalked(tab) == ["1", "2"]

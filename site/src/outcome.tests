@@ -1,11 +1,11 @@
-import test_tabs { BrowserTab, css, open_tab, wait }
-import ./helpers { coach, is_held, play_lap }
+import test_tabs { BrowserTab, css, wait }
+import ./helpers { coach, is_held, open_game, play_lap }
 
 with test_tabs
 
 // 3 1 4 2 becomes 4 2 3 1, then 4 1 2 3, and then 1 2 3 4.
 fn finish_in_three_laps() -> BrowserTab {
-  tab = open_tab("/")
+  tab = open_game("/")
   tab.set_frame_rate(20)
   tab.press("space")
   play_lap(tab, [3, 1, 4, 2], [4, 2])
@@ -64,7 +64,7 @@ test "a par run is there to compare with" {
 }
 
 test "a Space that's held to the end doesn't skip the braid, or stick for the next try" {
-  tab = open_tab("/")
+  tab = open_game("/")
   tab.press("space")
   play_lap(tab, [3, 1, 4, 2], [1, 2])
   tab.key_down("space")
@@ -78,7 +78,7 @@ test "a Space that's held to the end doesn't skip the braid, or stick for the ne
 }
 
 test "a train that's left alone stops after ten laps" {
-  tab = open_tab("/")
+  tab = open_game("/")
   tab.set_frame_rate(4)
   tab.press("space")
   wait(85s)

@@ -1,5 +1,5 @@
 import test_tabs { BrowserTab, css, open_blank_tab, open_tab, wait }
-import ./helpers { play_lap, score }
+import ./helpers { open_game, play_lap, score }
 
 with test_tabs
 
@@ -18,7 +18,7 @@ fn sort_first_train(tab: BrowserTab, wasted_laps: Int = 0) {
 
 test "par earns three stars, one over earns two, and any other finish earns one" {
   (wasted_laps, stars) = each((0, 3), (1, 2), (2, 1))
-  tab = open_tab("/")
+  tab = open_game("/")
   sort_first_train(tab, wasted_laps: wasted_laps)
   wait(6s)
   expect tab.name_of(css(".award .stars")) == "{stars} of 3 stars"
@@ -28,7 +28,7 @@ test "par earns three stars, one over earns two, and any other finish earns one"
 }
 
 test "a score is saved without waiting for the braid, and the next visit moves on" {
-  tab = open_tab("/")
+  tab = open_game("/")
   sort_first_train(tab)
   tab.reload()
   expect tab.is_visible("The Milk Run")
@@ -37,7 +37,7 @@ test "a score is saved without waiting for the braid, and the next visit moves o
 }
 
 test "the best score only gets better, whichever tab makes it" {
-  (one, other) = (open_tab(first_train), open_tab(first_train))
+  (one, other) = (open_game(first_train), open_game(first_train))
   sort_first_train(one, wasted_laps: 1)
   expect score(other)[3] == "2"
   sort_first_train(other)
@@ -47,7 +47,7 @@ test "the best score only gets better, whichever tab makes it" {
 }
 
 test "a run with a hint earns nothing, even if the hint was put away, but the next try does" {
-  tab = open_tab("/")
+  tab = open_game("/")
   tab.click("Hint")
   tab.click("Hint")
   sort_first_train(tab)
@@ -73,8 +73,11 @@ test "the game can be played when what's saved is damaged and the storage is ful
   expect tab.is_visible("Right on par!")
 }
 
-test "the sound stays off once it's turned off" {
+test "a train can be sorted with the sound on, which stays off once it's turned off" {
+  set_time_limit(120s)
   tab = open_tab("/")
+  sort_first_train(tab)
+  expect tab.is_visible("All in order. Zipping up!")
   expect tab.attribute("Sound", "aria-pressed") == "true"
   tab.click("Sound")
   tab.reload()
