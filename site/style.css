@@ -36,6 +36,7 @@ main {
 }
 
 main > header { display: flex; align-items: center; gap: 0.5rem; }
+h1, h2 { font-family: var(--font-heading); }
 h1 { margin: 0 auto 0 0; font-size: 1.6rem; white-space: nowrap; }
 
 :is(button, .button):not(.plain, .primary, [role="tab"]) {
@@ -46,3 +47,10 @@ h1 { margin: 0 auto 0 0; font-size: 1.6rem; white-space: nowrap; }
 }
 
 :is(button, .button):not(.plain, .primary, [role="tab"], :disabled):hover { border-color: var(--thread); }
+
+/* On a small screen a button shows just its icon, and keeps its words for screen readers. */
+@media (orientation: portrait), (max-width: 56rem), (max-height: 36rem) {
+  main { gap: 0.25rem; padding: 0.4rem 0.6rem 0.6rem; }
+  h1 { font-size: clamp(1rem, 5.4vw, 1.4rem); }
+  .label { position: absolute; width: 1px; height: 1px; overflow: hidden; clip-path: inset(50%); }
+}

@@ -149,3 +149,21 @@ test "the help pauses the game, and its example takes two laps" {
   tab.click("Close")
   expect tab.is_visible("Press to go on")
 }
+
+test "the longest train and the switch fit on the screen together" {
+  set_time_limit(120s)
+  (width, height) = each((360, 640), (390, 800), (844, 390), (820, 1180), (1280, 620))
+  tab = open_game("/?train=8-5-10-12-4-2-9-7-6-3-11-1")
+  tab.resize(width, height)
+  button = tab.bounding_box(css("#switch"))
+  expect button.y + button.height <= F64(height)
+  expect not tab.overflows_horizontally(css("html"))
+
+  // On a tall screen the train runs upward, so its left is the screen's left.
+  (left, right) = (tab.bounding_box(css(".arrow.left")), tab.bounding_box(css(".arrow.right")))
+  expect if height > width {
+    left.x + left.width < right.x
+  } else {
+    left.y > right.y + right.height
+  }
+}

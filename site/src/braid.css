@@ -35,6 +35,12 @@ text { dominant-baseline: central; font-weight: 700; }
 .tracer button[aria-pressed="true"] { color: var(--ink); background: var(--color); }
 .journey { min-height: 1.5em; max-width: none; margin: 0.5rem 0 0; text-align: center; }
 
+@media (max-width: 34rem) {
+  .bead circle { r: 21px; }
+  .bead text { font-size: 25px; }
+  .caption { font-size: 20px; }
+}
+
 /* The threads are sewn in a lap at a time. */
 @media (prefers-reduced-motion: no-preference) {
   .strand path { stroke-dasharray: 1; animation: sew 0.5s calc(var(--lap) * 0.5s) linear backwards; }

@@ -26,3 +26,13 @@ strong { font: 700 1.45rem/1.2 var(--font-heading); }
 @media (hover: none) {
   .key { display: none; }
 }
+
+@media (orientation: portrait) {
+  .switch-button { height: 4.6rem; }
+  .run-buttons button { flex: 1; min-width: 0; }
+}
+
+@media (max-height: 36rem) {
+  .switch-button { height: 3.2rem; }
+  strong { font-size: 1.1rem; }
+}

@@ -30,3 +30,15 @@ li { display: grid; grid-template-rows: 2.6em 1.4em; justify-items: center; marg
 
 .hint { grid-area: hint; justify-self: end; }
 .hint[aria-pressed="true"] { border-color: var(--left); color: var(--left); }
+
+@media (orientation: portrait) {
+  .manifest { font-size: clamp(0.7rem, 3.4vw, 1.3rem); }
+  ol { column-gap: 0.3em; }
+  .preview { min-height: 6em; }
+  .preview b { display: block; }
+  .hint { justify-self: stretch; }
+}
+
+@media (orientation: landscape) and (max-height: 36rem) {
+  .manifest { font-size: 0.7rem; }
+}

@@ -15,3 +15,10 @@ dl { display: flex; justify-content: center; gap: 0.2em 1.7em; margin: 0; }
 dl div { display: block; }
 dt { color: inherit; font-size: 0.75em; font-weight: 700; letter-spacing: 0.12em; text-transform: uppercase; }
 dd { margin: 0; font: 700 1.9em/1.1 var(--font-heading); }
+
+@media (orientation: portrait) {
+  .patch { padding: 1.2em 0.5em; outline-offset: -0.35em; outline-width: 1px; }
+  h2 { font-size: 0.78em; }
+  dl { flex-direction: column; gap: 0.7em; }
+  dd { font-size: 1.7em; }
+}

@@ -24,3 +24,30 @@
 }
 
 .coach { grid-area: coach; margin: 0; max-width: none; font-size: 1.1rem; text-align: center; }
+
+@media (orientation: portrait) {
+  .play {
+    grid-template:
+      "stage coach coach" minmax(7.5rem, 1fr)
+      "stage manifest manifest" auto
+      "stage hint buttons" minmax(2.5rem, 0.4fr)
+      "switch switch switch" auto / minmax(0, 1fr) 12.5% 26%;
+    gap: 0.5rem;
+  }
+
+  .stage { margin-left: -0.5rem; }
+  .coach { font-size: clamp(0.85rem, 3.6vw, 1.3rem); }
+
+  .infield {
+    --unit: min(100cqw / 450, 100cqh / 1280);
+    top: 50%;
+    left: calc(50% + 58 * var(--unit));
+    width: calc(160 * var(--unit));
+    font-size: calc(24 * var(--unit));
+  }
+}
+
+@media (orientation: landscape) and (max-height: 36rem) {
+  .play { grid-template-rows: minmax(9rem, 1fr) auto auto auto; gap: 0.15rem 0.6rem; }
+  .coach { font-size: 0.85rem; }
+}

@@ -8,7 +8,19 @@ import ./patch { Patch }
 import ./wording
 import ./yard { Yard }
 
+// The style sheets use the same query.
+const tall_screen = "(orientation: portrait)"
+
 pub view Play() {
+  var is_upright = Window.matches_media(tall_screen)
+
+  task follow_screen {
+    loop {
+      await Window.wait_for(["resize"])
+      @is_upright = Window.matches_media(tall_screen)
+    }
+  }
+
   <div class="play">
     <div class="stage">
       <div
@@ -19,7 +31,12 @@ pub view Play() {
         on.pointercancel={controls.lift(event)}
         on.contextmenu.prevent={}
       >
-        <Yard run={game.current} selected={game.selected} marks={chalk.marks} is_upright={false}/>
+        <Yard
+          run={game.current}
+          selected={game.selected}
+          marks={chalk.marks}
+          is_upright={@is_upright}
+        />
       </div>
       <div class="infield"><Patch/></div>
     </div>

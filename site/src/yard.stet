@@ -102,7 +102,7 @@ view Switch(selected: Side) {
 }
 
 view Signpost(side: Side, is_lit: Bool, turn: Int) {
-  live place = track.center_line(70.0).to_left(track.leftward(side) * 90.0)
+  live place = track.center_line(-60.0).to_left(track.leftward(side) * 70.0)
 
   <text
     class="signpost {side.name}"
