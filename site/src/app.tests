@@ -167,3 +167,10 @@ test "the longest train and the switch fit on the screen together" {
     left.y > right.y + right.height
   }
 }
+
+test "the page stands up to random use" {
+  set_time_limit(180s)
+  tab = open_game("/")
+  tab.set_frame_rate(5)
+  tab.run_random_steps(60)
+}

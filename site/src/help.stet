@@ -21,11 +21,13 @@ pub view Help(children: view(), on.close) {
           <b>"Release"</b>
           " to send them right."
         </li>
-        <li>"A car takes its branch as its white front wheels reach the brass slider."</li>
+        <li>
+          "A car takes its branch as its white front wheels reach the line between the arrows."
+        </li>
         <li>
           "The left string leaves first and the right follows. Then they come round again, faster, for up to {max_laps} laps."
         </li>
-        <li>"Press a number to chalk that car as a reminder, and pause whenever you like."</li>
+        <li>"Click or tap a numbered tile to chalk that car as a reminder. Pause at any time."</li>
         <li>"The hint chalks a best lap for you, but that run earns no stars."</li>
       </ul>
       <details>

@@ -41,7 +41,7 @@ view Preview() {
       planned = game.current.forecast(chalk.marks)
       "Follow the chalk to get " <b>{planned.cars.map(car => "{car}").join(" ")}</b>
     } else if not game.current.is_coming_home() {
-      "To plan, chalk the cars that you mean to send left."
+      "To plan, tap the tiles of the cars that you mean to send left."
     }
   </p>
 }
@@ -51,6 +51,7 @@ pub view HintButton() {
     class="hint"
     data-tip="Chalks a best lap for you, but the run earns no stars"
     aria-pressed={game.shows_hint}
+    disabled={game.current.is_coming_home()}
     on.click={game.show_hint(not game.shows_hint)}
   >
     <Icon name={icons.lightbulb}/><span class="label">"Hint"</span>

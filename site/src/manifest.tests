@@ -1,4 +1,4 @@
-import test_tabs { BrowserTab, css }
+import test_tabs { BrowserTab, css, wait }
 import ./helpers { coach, is_held, open_game, play_lap }
 
 with test_tabs
@@ -63,4 +63,14 @@ test "the hint chalks a best plan, and gives the player's own marks back" {
   expect tab.texts(css(".preview b")) == ["1 2 3 4"]
   tab.press("h")
   expect chalked(tab) == ["4"]
+}
+
+test "a car can be chalked while a finger holds the switch, and the train rolls on" {
+  set_time_limit(120s)
+  tab = open_game("/")
+  tab.finger_down(css("#switch"), 100.0, 30.0)
+  tab.click("Chalk car 4")
+  tab.click("Chalk car 2")
+  wait(3500ms)
+  expect tab.texts(css(".manifest .tag")) == ["left", "hold", "hold"]
 }
