@@ -58,6 +58,10 @@ pub fn Lap.new(number: LapNumber, take train: Train, elapsed: Step = 0) -> Lap {
 
 // The branch that the car at this place took, or none if it hasn't reached the switch.
 pub fn Lap.side_at(self, place: Int) -> Side? {
+  require place >= 0
+  claim (result is none) == (place >= @passed)
+  claim if result is some(side) { (side == :left) == @lefts.has(@train.cars[place]) }
+
   if place >= @passed { return none }
   if @lefts.has(@train.cars[place]) { :left } else { :right }
 }

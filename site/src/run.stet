@@ -31,6 +31,13 @@ pub fn Run.roll(edit self, step: Step, selected: Side) {
   // What has been done is never rewritten.
   claim @laps[..old @laps.size] == old @laps
 
+  // A lap isn't cut short, and the cars that reach the switch go the way that the player chose.
+  claim if not (old @lap).is_unzipped() {
+    @lap.number == old @lap.number
+      and @lap.elapsed == old @lap.elapsed + step
+      and every place in old @lap.passed..@lap.passed { @lap.side_at(place) == selected }
+  }
+
   if @is_over() { return }
   was_unzipped = @lap.is_unzipped()
   @lap.roll(step, selected)
