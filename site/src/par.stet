@@ -62,8 +62,6 @@ pub fn chain_of(cars: [Int], car: Int) -> Int {
 
   var chain = 0
   for number in 1..car {
-    invariant chain == breaks(cars, number)
-
     if is_ahead(cars, number + 1, number) { chain += 1 }
   }
 
@@ -73,9 +71,7 @@ pub fn chain_of(cars: [Int], car: Int) -> Int {
 fn is_ahead(cars: [Int], car: Int, other: Int) -> Bool {
   claim result == comes_first(cars, car, other)
 
-  for place, next in cars {
-    invariant comes_first(cars, car, other) == comes_first(cars[place..], car, other)
-
+  for next in cars {
     if next == other { return false }
     if next == car { return true }
   }

@@ -114,10 +114,7 @@ proof fn sorted_has_no_breaks(cars: [Int], car: Int) {
   require is_train(cars) and is_in_order(cars) and 1 <= car <= cars.size
   claim breaks(cars, car) == 0
 
-  if car > 1 {
-    sorted_has_no_breaks(cars, car - 1)
-    order_follows_places(cars, car - 1, car - 2)
-  }
+  if car > 1 { sorted_has_no_breaks(cars, car - 1) }
 }
 
 proof fn sorted_means_one_chain(cars: [Int]) {
