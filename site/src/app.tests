@@ -174,3 +174,18 @@ test "the page stands up to random use" {
   tab.set_frame_rate(5)
   tab.run_random_steps(60)
 }
+
+test "the arrow, the sign and the lit route all show the branch that's selected" {
+  tab = start()
+  expect tab.count(css(".lit.right")) == 2 and tab.count(css(".lit.left")) == 0
+  expect (tab.attribute(css(".route"), "d") else "").ends_with(" 288.0")
+  tab.key_down("space")
+  expect tab.count(css(".lit.right")) == 0 and tab.count(css(".lit.left")) == 2
+  expect (tab.attribute(css(".route"), "d") else "").ends_with(" 380.0")
+}
+
+test "a wasted lap loses par" {
+  tab = start()
+  play_lap(tab, [3, 1, 4, 2], [])
+  expect coach(tab) == "Par has slipped away. This order needs 1 more lap."
+}

@@ -74,3 +74,12 @@ test "after a run, the train can be shared and the next one sent for" {
   tab.click("Next train")
   expect name(tab) == "The Milk Run" and tab.is_visible("Press to start")
 }
+
+test "a train that has no name is followed by a shuffle of the same length" {
+  tab = open_game("/?train=2-3-4-5-1")
+  tab.press("space")
+  play_lap(tab, [2, 3, 4, 5, 1], [1])
+  wait(6s)
+  tab.click("Next train")
+  expect tab.count(css(".wagon")) == 5 and cars(tab) != "2-3-4-5-1"
+}

@@ -74,3 +74,13 @@ test "a car can be chalked while a finger holds the switch, and the train rolls 
   wait(3500ms)
   expect tab.texts(css(".manifest .tag")) == ["left", "hold", "hold"]
 }
+
+test "the hint follows the train into its next lap" {
+  tab = open_game("/?train=3-5-1-4-2")
+  tab.click("Hint")
+  expect chalked(tab) == ["5", "1", "2"]
+  tab.press("space")
+  play_lap(tab, [3, 5, 1, 4, 2], [5, 1, 2])
+  expect coach(tab) == "Still on par. This order needs 1 more lap."
+  expect chalked(tab) == ["1", "2", "3", "4"]
+}

@@ -39,6 +39,15 @@ test "the braid traces each car through every lap" {
   expect tab.texts(css(".bead[transform='translate(0 150)']")) == ["1"]
 }
 
+test "each branch's band lies behind its own threads" {
+  tab = finish_in_three_laps()
+
+  // In the last lap, the left threads cross at -24, 22 and 68, and the right one at 162.
+  (left, right) = (css(".lap:last-of-type .left rect"), css(".lap:last-of-type .right rect"))
+  expect tab.attribute(left, "x") == "-47" and tab.attribute(left, "width") == "138"
+  expect tab.attribute(right, "x") == "139" and tab.attribute(right, "width") == "46"
+}
+
 test "the verdict counts the laps, and the braid shows where they were lost" {
   tab = finish_in_three_laps()
   expect tab.is_visible("2 over par")
@@ -86,4 +95,16 @@ test "a train that's left alone stops after ten laps" {
   wait(6s)
   expect tab.is_visible("Still jumbled after 10 laps. It can be done in 1.")
   expect thread(tab, 4) == List.filled(10, "3 right 3")
+}
+
+test "with one lap left, the player is told whether that's enough" {
+  (code, words) = each(
+    ("3-1-4-2", "Par has slipped away. This order needs 1 more lap."),
+    ("2-4-1-3", "This order needs 2 more laps, and the shift ends sooner."),
+  )
+  tab = open_game("/?train={code}")
+  tab.set_frame_rate(4)
+  tab.press("space")
+  wait(78s)
+  expect coach(tab) == words
 }
