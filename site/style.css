@@ -46,7 +46,9 @@ h1 { margin: 0 auto 0 0; font-size: 1.6rem; white-space: nowrap; }
   background: #0b142680;
 }
 
-:is(button, .button):not(.plain, .primary, [role="tab"], :disabled):hover { border-color: var(--thread); }
+:is(button, .button):not(.plain, .primary, [role="tab"], :disabled):hover {
+  border-color: var(--thread);
+}
 
 /* On a small screen a button shows just its icon, and keeps its words for screen readers. */
 @media (orientation: portrait), (max-width: 56rem), (max-height: 36rem) {

@@ -2,14 +2,14 @@ import icons { Icon }
 import widgets/shortcuts { Command }
 import widgets/toasts
 import widgets/tooltips
-import ./departures { Departures }
 import ./controls
+import ./departures { Departures }
 import ./dispatcher
 import ./game
 import ./help { Help }
-import ./saved
 import ./outcome { Outcome }
 import ./play { Play }
+import ./saved
 
 type OpenPanel = departures | help
 type Shortcut = pause | start_over | hint

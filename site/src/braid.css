@@ -18,7 +18,14 @@ text { dominant-baseline: central; font-weight: 700; }
 .caption { fill: var(--cream); font: 700 16px var(--font-heading); }
 .lost { fill: #ffa79c; font-size: 12px; }
 
-.tracer { display: flex; flex-wrap: wrap; align-items: center; justify-content: center; gap: 0.3rem; }
+.tracer {
+  display: flex;
+  flex-wrap: wrap;
+  align-items: center;
+  justify-content: center;
+  gap: 0.3rem;
+}
+
 .tracer span { margin-right: 0.4rem; color: var(--faded); }
 
 .tracer button {
@@ -43,7 +50,12 @@ text { dominant-baseline: central; font-weight: 700; }
 
 /* The threads are sewn in a lap at a time. */
 @media (prefers-reduced-motion: no-preference) {
-  .strand path { stroke-dasharray: 1; animation: sew 0.5s calc(var(--lap) * 0.5s) linear backwards; }
+
+  .strand path {
+    stroke-dasharray: 1;
+    animation: sew 0.5s calc(var(--lap) * 0.5s) linear backwards;
+  }
+
 }
 
 @keyframes sew {

@@ -18,9 +18,23 @@
 }
 
 .switch-button.rolling { --face: var(--right); }
-.switch-button[aria-pressed="true"] { --face: var(--left); translate: 0 5px; box-shadow: 0 1px 0 #0008; }
+
+.switch-button[aria-pressed="true"] {
+  --face: var(--left);
+  translate: 0 5px;
+  box-shadow: 0 1px 0 #0008;
+}
+
 strong { font: 700 1.45rem/1.2 var(--font-heading); }
-.key { margin-left: 0.6em; padding: 0.05em 0.5em; border: 1px solid; border-radius: 4px; font-size: 0.85em; }
+
+.key {
+  margin-left: 0.6em;
+  padding: 0.05em 0.5em;
+  border: 1px solid;
+  border-radius: 4px;
+  font-size: 0.85em;
+}
+
 .run-buttons { grid-area: buttons; display: flex; gap: 0.5rem; }
 
 @media (hover: none) {

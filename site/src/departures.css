@@ -1,7 +1,29 @@
-ul { display: grid; grid-template-columns: repeat(auto-fit, minmax(15rem, 1fr)); gap: 0.55rem; margin: 0; padding: 0; list-style: none; }
+ul {
+  display: grid;
+  grid-template-columns: repeat(auto-fit, minmax(15rem, 1fr));
+  gap: 0.55rem;
+  margin: 0;
+  padding: 0;
+  list-style: none;
+}
+
 li { margin: 0; }
-.departure, .shuffle { padding: 0.6rem 0.85rem; border: 1px solid #ffffff20; border-radius: 8px; background: #ffffff0c; }
-.departure { display: grid; grid-template-columns: 1fr auto; gap: 0.3rem; width: 100%; text-align: left; }
+
+.departure, .shuffle {
+  padding: 0.6rem 0.85rem;
+  border: 1px solid #ffffff20;
+  border-radius: 8px;
+  background: #ffffff0c;
+}
+
+.departure {
+  display: grid;
+  grid-template-columns: 1fr auto;
+  gap: 0.3rem;
+  width: 100%;
+  text-align: left;
+}
+
 .departure:hover, .departure[aria-current] { border-color: var(--thread); }
 strong { font: 700 1rem var(--font-heading); }
 small { color: var(--faded); font-size: 0.85rem; }

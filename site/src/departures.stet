@@ -2,11 +2,11 @@
 import icons { Icon }
 import ./dispatcher
 import ./game
-import ./stars { Stars }
-import ./saved
 import ./paint
 import ./panel { Panel }
 import ./par { par }
+import ./saved
+import ./stars { Stars }
 import ./timetable { ShuffleSize }
 import ./train { Train, max_cars }
 

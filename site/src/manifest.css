@@ -1,5 +1,15 @@
 .manifest { grid-area: manifest; font-size: 1rem; text-align: center; }
-ol { display: flex; flex-wrap: wrap; justify-content: center; gap: 0 0.45em; margin: 0; padding: 0; list-style: none; }
+
+ol {
+  display: flex;
+  flex-wrap: wrap;
+  justify-content: center;
+  gap: 0 0.45em;
+  margin: 0;
+  padding: 0;
+  list-style: none;
+}
+
 li { display: grid; grid-template-rows: 2.6em 1.4em; justify-items: center; margin: 0; }
 
 .car {
@@ -20,7 +30,16 @@ li { display: grid; grid-template-rows: 2.6em 1.4em; justify-items: center; marg
 .car:disabled { opacity: 0.5; }
 .car[aria-pressed="true"] { box-shadow: inset 0 0 0 3px #fff, inset 0 0 0 4.5px var(--ink); }
 
-.tag { align-self: center; padding: 0 0.4em; border-radius: 3px; font-size: max(0.7em, 9px); font-weight: 800; line-height: 1.35; text-transform: uppercase; }
+.tag {
+  align-self: center;
+  padding: 0 0.4em;
+  border-radius: 3px;
+  font-size: max(0.7em, 9px);
+  font-weight: 800;
+  line-height: 1.35;
+  text-transform: uppercase;
+}
+
 .hold { color: var(--ink); background: #fff; }
 .left { color: var(--left); }
 .right { color: var(--right); }

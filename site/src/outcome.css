@@ -1,8 +1,22 @@
-.outcome { display: grid; grid-template-columns: 19rem minmax(0, 50rem); place-content: center; align-items: start; gap: 1.2rem 2.5rem; }
+.outcome {
+  display: grid;
+  grid-template-columns: 19rem minmax(0, 50rem);
+  place-content: center;
+  align-items: start;
+  gap: 1.2rem 2.5rem;
+}
 
 .verdict { position: sticky; top: 1rem; display: grid; gap: 0.7rem; padding-top: 1.5rem; }
 h2 { margin: 0; font-size: 2.3rem; line-height: 1.1; outline: none; }
-.service { margin: 0; color: var(--left); font-weight: 700; letter-spacing: 0.12em; text-transform: uppercase; }
+
+.service {
+  margin: 0;
+  color: var(--left);
+  font-weight: 700;
+  letter-spacing: 0.12em;
+  text-transform: uppercase;
+}
+
 .award { font-size: 2.6rem; line-height: 1; }
 .hinted { margin: 0; color: var(--faded); }
 .summary { margin: 0; font-size: 1.1rem; }
@@ -22,7 +36,15 @@ h2 { margin: 0; font-size: 2.3rem; line-height: 1.1; outline: none; }
 
 @media (max-width: 56rem) {
   .outcome { grid-template-columns: minmax(0, 1fr); align-content: start; }
-  .verdict { position: static; gap: 0.4rem; padding-top: 0.5rem; justify-items: center; text-align: center; }
+
+  .verdict {
+    position: static;
+    gap: 0.4rem;
+    padding-top: 0.5rem;
+    justify-items: center;
+    text-align: center;
+  }
+
   .choices { display: flex; flex-wrap: wrap; justify-content: center; }
   .sampler { padding: 1rem; }
 }

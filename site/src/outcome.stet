@@ -5,8 +5,8 @@ import ./braid { Braid }
 import ./dispatcher
 import ./game
 import ./logbook { stars_for }
-import ./stars { Stars }
 import ./par { best_plan }
+import ./stars { Stars }
 import ./wording
 
 table Version | label: Str {

@@ -10,10 +10,25 @@
   rotate: -1deg;
 }
 
-h2 { margin: 0 0 0.35em; padding-bottom: 0.25em; border-bottom: 1px solid #7b4d20; color: inherit; font-size: 1.3em; }
+h2 {
+  margin: 0 0 0.35em;
+  padding-bottom: 0.25em;
+  border-bottom: 1px solid #7b4d20;
+  color: inherit;
+  font-size: 1.3em;
+}
+
 dl { display: flex; justify-content: center; gap: 0.2em 1.7em; margin: 0; }
 dl div { display: block; }
-dt { color: inherit; font-size: 0.75em; font-weight: 700; letter-spacing: 0.12em; text-transform: uppercase; }
+
+dt {
+  color: inherit;
+  font-size: 0.75em;
+  font-weight: 700;
+  letter-spacing: 0.12em;
+  text-transform: uppercase;
+}
+
 dd { margin: 0; font: 700 1.9em/1.1 var(--font-heading); }
 
 @media (orientation: portrait) {

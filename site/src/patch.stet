@@ -1,9 +1,9 @@
 // The scoreboard, which is the leather patch on the jeans.
 import ./dispatcher
 import ./game
-import ./saved
 import ./lap { beat }
 import ./par { par }
+import ./saved
 
 pub view Patch() {
   live number = game.current.lap.number

@@ -1,6 +1,6 @@
 // The screen on which a train is sorted.
-import ./controls { RunButtons, SwitchButton }
 import ./chalk
+import ./controls { RunButtons, SwitchButton }
 import ./dispatcher
 import ./game
 import ./manifest { HintButton, Manifest }

@@ -15,9 +15,25 @@ text { text-anchor: middle; dominant-baseline: central; font-weight: 800; }
 .slider .pull { fill: #f2d488; }
 
 .beam { stroke: var(--side); stroke-width: 4; stroke-linecap: round; }
-.arrow { fill: #0b1426; stroke: var(--side); stroke-width: 3; stroke-linejoin: round; opacity: 0.5; }
+
+.arrow {
+  fill: #0b1426;
+  stroke: var(--side);
+  stroke-width: 3;
+  stroke-linejoin: round;
+  opacity: 0.5;
+}
+
 .arrow.lit { fill: var(--side); opacity: 1; }
-.signpost { fill: var(--side); font-size: 19px; text-transform: uppercase; letter-spacing: 0.08em; opacity: 0.75; }
+
+.signpost {
+  fill: var(--side);
+  font-size: 19px;
+  text-transform: uppercase;
+  letter-spacing: 0.08em;
+  opacity: 0.75;
+}
+
 .signpost.lit { opacity: 1; }
 
 .coupling { stroke: #05080f; stroke-width: 6; }
