@@ -22,6 +22,7 @@ test "the train waits short of the switch until the button is pressed" {
   tab.click(css("#switch"))
   wait(1s)
   expect position(tab, 3) != waiting and tab.is_visible("Sending right")
+  expect coach(tab).ends_with("hold for cars 1 and 2.")
 }
 
 test "holding sends cars left, and releasing sends them right" {

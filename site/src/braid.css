@@ -2,14 +2,16 @@
 text { dominant-baseline: central; font-weight: 700; }
 .strand, .tracer button { --color: oklch(0.8 0.14 var(--hue)); }
 
-.strand { cursor: pointer; transition: opacity 0.15s; }
-.dimmed { opacity: 0.2; }
-.strand path { fill: none; }
+.strand { cursor: pointer; }
+.strand path { fill: none; transition: opacity 0.15s; }
 .shadow { stroke: #0b1426; stroke-width: 13; }
 .yarn { stroke: var(--color); stroke-width: 8.5; }
 .sheen { stroke: #ffffff60; stroke-width: 2; }
 .bead circle { fill: var(--color); stroke: #0b1426; stroke-width: 2.5; }
 .bead text { fill: var(--ink); font-size: 18px; text-anchor: middle; }
+.dimmed path { opacity: 0.2; }
+.dimmed circle { fill: oklch(0.36 0.05 var(--hue)); }
+.dimmed text { fill: var(--faded); }
 
 .branch rect { opacity: 0.3; }
 .branch text { font-size: 12px; text-transform: uppercase; }

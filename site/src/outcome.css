@@ -1,7 +1,8 @@
 .outcome {
   display: grid;
   grid-template-columns: 19rem minmax(0, 50rem);
-  place-content: center;
+  place-content: start center;
+  padding-top: 2.5vh;
   align-items: start;
   gap: 1.2rem 2.5rem;
 }
@@ -21,7 +22,7 @@ h2 { margin: 0; font-size: 2.3rem; line-height: 1.1; outline: none; }
 .hinted { margin: 0; color: var(--faded); }
 .summary { margin: 0; font-size: 1.1rem; }
 .choices { display: grid; gap: 0.5rem; margin-top: 0.6rem; }
-.choices > * { min-height: 2.8rem; font-size: 1rem; }
+.choices > * { min-height: 2.5rem; font-size: 1rem; }
 
 .sampler {
   display: grid;
@@ -35,7 +36,7 @@ h2 { margin: 0; font-size: 2.3rem; line-height: 1.1; outline: none; }
 }
 
 @media (max-width: 56rem) {
-  .outcome { grid-template-columns: minmax(0, 1fr); align-content: start; }
+  .outcome { grid-template-columns: minmax(0, 1fr); }
 
   .verdict {
     position: static;

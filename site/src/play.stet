@@ -41,7 +41,8 @@ pub view Play() {
       <div class="infield"><Patch/></div>
     </div>
     <p class="coach" role="status">
-      if not game.has_started {
+      // The advice stays up while the first car approaches, which is when it's needed.
+      if not game.has_started or (game.is_rolling and game.current.is_untouched()) {
         {dispatcher.service.advice}
       } else if game.is_rolling {
         {wording.progress(game.current)}

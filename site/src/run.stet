@@ -52,6 +52,9 @@ pub fn Run.roll(edit self, step: Step, selected: Side) {
   }
 }
 
+// No car has reached the switch yet.
+pub fn Run.is_untouched(self) -> Bool { @laps.is_empty() and @lap.passed == 0 }
+
 // The result is settled, and the train only has to finish this lap.
 pub fn Run.is_coming_home(self) -> Bool {
   @lap.is_unzipped() and (@order.is_sorted() or @lap.number == max_laps)
