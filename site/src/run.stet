@@ -1,7 +1,7 @@
 // A whole attempt at one train, lap after lap until it's sorted or the shift is over.
-import ./lap { Lap, Side, Step, max_laps }
+import ./lap { Lap, Side, Step, arrival, max_laps, return_time }
 import ./par { Plan, after_laps, par }
-import ./train { Train }
+import ./train { Train, is_in_order }
 
 pub type Run {
   pub readonly start: Train,
@@ -18,6 +18,8 @@ pub type Run {
   } else {
     @laps.size == @lap.number - 1 and @lap.train == @order
   }
+  // A train that has been sorted is never sent round again.
+  claim every done in 1..@lap.number { not is_in_order(after_laps(@start.cars, @laps[..done])) }
 
 pub fn Run.new(start: Train) -> Run {
   claim result.start == start and result.laps.is_empty()
@@ -57,10 +59,24 @@ pub fn Run.is_untouched(self) -> Bool { @laps.is_empty() and @lap.passed == 0 }
 
 // The result is settled, and the train only has to finish this lap.
 pub fn Run.is_coming_home(self) -> Bool {
+  claim result == (@laps.size == @lap.number and (is_in_order(@order.cars) or @laps.size == 10))
+
   @lap.is_unzipped() and (@order.is_sorted() or @lap.number == max_laps)
 }
 
-pub fn Run.is_over(self) -> Bool { @is_coming_home() and @lap.elapsed >= @lap.duration() }
+pub fn Run.is_over(self) -> Bool {
+  claim result == (@is_coming_home() and @lap.elapsed >= end_of(@lap))
+
+  // Nobody is stopped with a jumbled train until they've had all ten of their laps.
+  claim if result and @laps.size < 10 { is_in_order(after_laps(@start.cars, @laps)) }
+
+  @is_coming_home() and @lap.elapsed >= @lap.duration()
+}
+
+// A lap ends a fixed time after its last car has reached the switch.
+spec fn end_of(current: Lap) -> Int {
+  arrival(current.number, current.train.cars.size - 1) + return_time
+}
 
 // The score, once the train is sorted.
 pub fn Run.laps_over_par(self) -> Int? {

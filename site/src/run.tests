@@ -49,3 +49,16 @@ test "a train that's sorted on the very last lap counts" {
   plan.push([1])
   expect play(train_of([2, 1]), plan).laps_over_par() == 9
 }
+
+test "a train of any length gets just the laps that it takes to sort, up to ten" {
+  for length in 2..=12 {
+    // Car 1 is at the back, so nothing changes until it's sent left.
+    start = train_of(List.filled_by(length, place => (place + 1) % length + 1))
+    for wasted in 0..=10 {
+      var plan: Plan = List.filled(wasted, List<Int>())
+      plan.push([1])
+      run = play(start, plan, step: 250)
+      expect run.laps.size == min(wasted + 1, 10) and run.order.is_sorted() == (wasted < 10)
+    }
+  }
+}
