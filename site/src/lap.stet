@@ -32,8 +32,21 @@ pub proof fn each_lap_is_faster(earlier: LapNumber, later: LapNumber) {
   claim if earlier < later { beat(later) < beat(earlier) }
 }
 
+pub proof fn cars_keep_to_the_beat(number: LapNumber) {
+  claim every place in 1..max_cars {
+    arrival(number, place) - arrival(number, place - 1) == beat(number)
+  }
+}
+
 // When the front wheels of the car at this place in the train reach the switch.
-pub fn arrival(number: LapNumber, place: Int) -> Int { (approach_beats + place) * beat(number) }
+pub fn arrival(number: LapNumber, place: Int) -> Int {
+  require 0 <= place < max_cars
+
+  // Even on the fastest lap, the player has over a second to get ready.
+  claim result > 1000
+
+  (approach_beats + place) * beat(number)
+}
 
 pub type Lap {
   pub readonly number: LapNumber,

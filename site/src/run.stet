@@ -1,7 +1,7 @@
 // A whole attempt at one train, lap after lap until it's sorted or the shift is over.
 import ./lap { Lap, Side, Step, arrival, max_laps, return_time }
 import ./par { Plan, after_laps, par }
-import ./train { Train, is_in_order }
+import ./train { Train, is_in_order, zipped }
 
 pub type Run {
   pub readonly start: Train,
@@ -20,9 +20,13 @@ pub type Run {
   }
   // A train that has been sorted is never sent round again.
   claim every done in 1..@lap.number { not is_in_order(after_laps(@start.cars, @laps[..done])) }
+  // Each lap is run by the train that the laps before it made.
+  claim @lap.train.cars == after_laps(@start.cars, @laps[..@lap.number - 1])
+  // A train that has another lap to run never waits for it.
+  claim @is_coming_home() or @lap.elapsed < end_of(@lap)
 
 pub fn Run.new(start: Train) -> Run {
-  claim result.start == start and result.laps.is_empty()
+  claim result.start == start and result.laps.is_empty() and result.lap.elapsed == 0
 
   Run { start, order: start, lap: Lap(1, start) }
 }
@@ -40,8 +44,27 @@ pub fn Run.roll(edit self, step: Step, selected: Side) {
       and every place in old @lap.passed..@lap.passed { @lap.side_at(place) == selected }
   }
 
+  // A car keeps its branch until the lap is over.
+  claim if @lap.number == old @lap.number {
+    @lap.train == old @lap.train
+      and every place in 0..old @lap.passed { @lap.side_at(place) == (old @lap).side_at(place) }
+  }
+
+  // The next lap starts just as this one ends, with the joined train and no branch chosen yet.
+  spec clock = old @lap.elapsed + step
+  claim if (old self).is_over() {
+    identical(self, old self)
+  } else if clock < end_of(old @lap) or (old self).is_coming_home() {
+    @lap.number == old @lap.number and @lap.elapsed == clock
+  } else {
+    @lap.number == old @lap.number + 1
+      and @lap.elapsed == clock - end_of(old @lap)
+      and @lap.train.cars == zipped(old @lap.train.cars, old @lap.lefts)
+      and @lap.passed == 0
+  }
+
   if @is_over() { return }
-  was_unzipped = @lap.is_unzipped()
+  (was_unzipped, was_coming_home) = (@lap.is_unzipped(), @is_coming_home())
   @lap.roll(step, selected)
   if @lap.is_unzipped() and not was_unzipped {
     @laps.push(@lap.lefts)
@@ -49,7 +72,7 @@ pub fn Run.roll(edit self, step: Step, selected: Side) {
   }
 
   overrun = @lap.elapsed - @lap.duration()
-  if overrun >= 0 and not @is_coming_home() {
+  if overrun >= 0 and not was_coming_home {
     @lap = Lap(@lap.number + 1, @order, elapsed: min(overrun, step))
   }
 }
