@@ -85,9 +85,7 @@ fn after_car_passes(car: Int) {
   if @current.lap.is_unzipped() { sound.play_train(@current.order.cars) }
 
   // The score is saved as the last car passes, in case the player doesn't wait for the braid.
-  if @current.order.is_sorted() and not @has_used_hint {
-    saved.enter_score(@current.start, @current.lap.number)
-  }
+  if @current.order.is_sorted() and not @has_used_hint { saved.enter_score(@current) }
 }
 
 task roll {

@@ -8,7 +8,7 @@ pub fn side_by_plan(run: Run, plan: [List<Int>]) -> Side {
   if lefts.has(next) { :left } else { :right }
 }
 
-fn play(start: Train, plan: [List<Int>], step: Step = 100) -> Run {
+pub fn play(start: Train, plan: [List<Int>], step: Step = 100) -> Run {
   var run = Run(start)
   while not run.is_over() { run.roll(step, side_by_plan(run, plan)) }
 

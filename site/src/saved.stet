@@ -1,8 +1,7 @@
 // What the browser keeps between visits.
 import storage
-import ./lap { LapNumber }
 import ./logbook { Logbook }
-import ./train { Train }
+import ./run { Run }
 
 live logbook_slot = storage.slot("logbook", Logbook {})
 live sound_slot = storage.slot("sound", true)
@@ -10,8 +9,6 @@ live sound_slot = storage.slot("sound", true)
 pub live scores = @logbook_slot.value
 pub live has_sound = @sound_slot.value
 
-pub fn enter_score(start: Train, laps: LapNumber) {
-  @logbook_slot.change(it => it.enter(start, laps))
-}
+pub fn enter_score(run: Run) { @logbook_slot.change(it => it.enter(run)) }
 
 pub fn toggle_sound() { @sound_slot.set(not @has_sound) }

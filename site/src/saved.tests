@@ -36,6 +36,21 @@ test "a score is saved without waiting for the braid, and the next visit moves o
   expect score(tab) == ["1", "1", "1.0×", "1"]
 }
 
+test "a score of several laps is kept for the train that was set, and not for an order on the way" {
+  tab = open_game("/?train=3-5-1-4-2")
+  tab.set_frame_rate(10)
+  tab.press("space")
+  play_lap(tab, [3, 5, 1, 4, 2], [5, 1, 2])
+  wait(5600ms)
+  expect tab.stored(:local, "logbook") is none
+  play_lap(tab, [5, 1, 2, 3, 4], [1, 2, 3, 4])
+  expect tab.stored(:local, "logbook") == `{"fewest_laps":{"3-5-1-4-2":2}}`
+  tab.reload()
+  expect score(tab) == ["1", "2", "1.0×", "2"]
+  tab.click("Trains")
+  expect tab.name_of(css("li:nth-child(3) .stars")) == "3 of 3 stars"
+}
+
 test "the best score only gets better, whichever tab makes it" {
   (one, other) = (open_game(first_train), open_game(first_train))
   sort_first_train(one, wasted_laps: 1)

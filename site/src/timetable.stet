@@ -3,6 +3,8 @@ import random
 import time
 import ./train { Train, max_cars }
 
+part proofs/timetable
+
 pub data Service { key name: Text, train: Train, advice: Text }
 
 const plain_advice = "Get the cars in order, with 1 at the front."
@@ -93,6 +95,14 @@ pub fn daily(date: time.Date) -> Train { shuffled(10, date.day_number()) }
 
 // A train as it's written in a link, such as "3-1-4-2".
 pub fn code(written: Train) -> Text { written.cars.map(car => "{car}").join("-") }
+
+// Two trains never share a link or a score.
+pub proof fn codes_differ(one: Train, other: Train) {
+  claim one == other or code(one) != code(other)
+
+  numbers_read_back(one.cars)
+  numbers_read_back(other.cars)
+}
 
 // A train that's already in order is refused, since there'd be nothing to play.
 pub fn from_code(text: Str) -> Train? {
