@@ -25,7 +25,20 @@ pub proof fn nothing_beats_par(start: Train, laps: [List<Int>]) {
   sorted_means_one_chain(after_laps(start.cars, laps))
 }
 
-// And par can always be made.
+pub proof fn only_a_sorted_train_needs_no_laps(current: Train) {
+  claim (par(current) == 0) == is_in_order(current.cars)
+
+  sorted_means_one_chain(current.cars)
+}
+
+pub proof fn a_lap_saves_at_most_one(before: Train, lefts: [Int]) {
+  claim laps_needed(zipped(before.cars, lefts)) >= par(before) - 1
+
+  lap_keeps_cars(before.cars, lefts)
+  lap_at_best_halves_chains(before.cars, lefts, before.cars.size)
+}
+
+// Par can always be made.
 pub fn best_plan(start: Train) -> Plan {
   claim result.size == par(start)
   claim is_in_order(after_laps(start.cars, result))

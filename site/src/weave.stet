@@ -1,7 +1,7 @@
 // What the braid shows: where every car went in every lap.
 import ./lap { Side }
-import ./par { par }
-import ./train { Train, zipped }
+import ./par { after_laps, laps_needed, par }
+import ./train { Train, is_in_order, zipped }
 
 // One car's way through one lap, from a place in the train to another.
 pub data Strand { key car: Int, from: Int, side: Side, to: Int }
@@ -10,27 +10,63 @@ pub data Strand { key car: Int, from: Int, side: Side, to: Int }
 pub data Row { strands: List<Strand>, laps_lost: Int }
 
 pub fn rows(start: Train, laps: [List<Int>]) -> List<Row> {
+  claim result.size == laps.size
+  claim every lap in 0..laps.size {
+    shows_lap(result[lap], after_laps(start.cars, laps[..lap]), laps[lap])
+  }
+
+  // No thread is broken, or turns into another car's, where one lap meets the next.
+  claim every lap in 1..result.size {
+    every strand in result[lap - 1].strands {
+      result[lap].strands.get(strand.to) is some(next)
+        and next.car == strand.car
+        and next.from == strand.to
+    }
+  }
+
+  // The losses explain the whole score. None is negative, which the braid would leave out.
+  claim every row in result { 0 <= row.laps_lost }
+  claim if is_in_order(after_laps(start.cars, laps)) {
+    result.sum(row => row.laps_lost) == laps.size - par(start)
+  }
+
   var woven = List<Row>(), before = start
-  for lefts in laps {
+  for done, lefts in laps {
+    invariant woven.size == done and before.cars == after_laps(start.cars, laps[..done])
+    invariant every lap in 0..done {
+      shows_lap(woven[lap], after_laps(start.cars, laps[..lap]), laps[lap])
+    }
+
+    invariant woven.sum(row => row.laps_lost) == done + par(before) - par(start)
+
+    proof par.a_lap_saves_at_most_one(before, lefts)
     after = before.after_lap(lefts)
     woven.push(Row { strands: strands(before, lefts), laps_lost: 1 + par(after) - par(before) })
     before = after
   }
 
+  proof par.only_a_sorted_train_needs_no_laps(before)
   woven
 }
 
-fn strands(before: Train, lefts: [Int]) -> List<Strand> {
-  claim result.size == before.cars.size
+spec fn shows_lap(row: Row, before: [Int], lefts: [Int]) -> Bool {
+  traces_lap(row.strands, before, lefts)
+    and row.laps_lost == 1 + laps_needed(zipped(before, lefts)) - laps_needed(before)
+}
 
-  // Both ends of a strand are the same car.
-  claim every place in 0..result.size {
-    strand = result[place]
+// Each car has one strand, which takes its branch, and both ends of it are that car.
+spec fn traces_lap(found: [Strand], before: [Int], lefts: [Int]) -> Bool {
+  found.size == before.size and every place in 0..found.size {
+    strand = found[place]
     strand.from == place
-      and before.cars[place] == strand.car
-      and zipped(before.cars, lefts).get(strand.to) == strand.car
+      and before[place] == strand.car
+      and zipped(before, lefts).get(strand.to) == strand.car
       and (strand.side == :left) == lefts.has(strand.car)
   }
+}
+
+fn strands(before: Train, lefts: [Int]) -> List<Strand> {
+  claim traces_lap(result, before.cars, lefts)
 
   after = before.after_lap(lefts)
   var found = List<Strand>()
@@ -43,5 +79,13 @@ fn strands(before: Train, lefts: [Int]) -> List<Strand> {
 }
 
 pub fn journey(woven: [Row], car: Int) -> List<Strand> {
-  woven.flat_map(row => row.strands.filter(strand => strand.car == car))
+  claim if every row in woven {
+    any strand in row.strands { strand.car == car }
+  } {
+    result.size == woven.size and every lap in 0..woven.size {
+      result[lap].car == car and woven[lap].strands.has(result[lap])
+    }
+  }
+
+  woven.filter_map(row => row.strands.first_where(strand => strand.car == car))
 }

@@ -1,0 +1,8 @@
+import ./train { train_of }
+
+test "a lap loses nothing if it's a best one, one if it's wasted, and two if it does harm" {
+  // 3 1 4 2 stays as it is, and then becomes 4 2 3 1, 4 1 2 3, the same again, and 1 2 3 4.
+  woven = rows(train_of([3, 1, 4, 2]), [[], [4, 2], [4, 1], [4], [1, 2, 3]])
+  expect woven.map(row => row.laps_lost) == [1, 2, 0, 1, 0]
+  expect journey(woven, 3).map(strand => strand.to) == [0, 2, 3, 3, 2]
+}
