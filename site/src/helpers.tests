@@ -13,11 +13,18 @@ pub fn score(tab: BrowserTab) -> List<Text> { tab.texts(css(".patch dd")) }
 pub fn coach(tab: BrowserTab) -> Text { tab.texts(css(".coach")).join("") }
 pub fn is_held(tab: BrowserTab) -> Bool { tab.attribute(css("#switch"), "aria-pressed") == "true" }
 
+// The points in a path or a translation.
+pub fn points(tab: BrowserTab, selector: Str, attribute: Str) -> List<(F64, F64)> {
+  var text = tab.attribute(css(selector), attribute) else panic("{selector} has no {attribute}")
+  for mark in ["translate(", ")", "M", "L"] { text = text.replace(mark, " ") }
+
+  numbers = text.words().list().map(word => word.to_float() else panic("{word} isn't a number"))
+  List.filled_by(numbers.size / 2, i => (numbers[2 * i], numbers[2 * i + 1]))
+}
+
 // Where the middle of a car is drawn.
 pub fn position(tab: BrowserTab, car: Int) -> (F64, F64) {
-  transform = tab.attribute(css(".wagon[data-car='{car}']"), "transform") else panic("no such car")
-  numbers = transform.replace("translate(", "").replace(")", "").split(' ').list()
-  (numbers[0].to_float() else panic("no x"), numbers[1].to_float() else panic("no y"))
+  points(tab, ".wagon[data-car='{car}']", "transform")[0]
 }
 
 // The switch is at x = 1020 on the near side of the loop, and front wheels lead the middle by 16.

@@ -61,3 +61,15 @@ test "the slider never pulls the rails from under a car" (length: Length, seed: 
     }
   })
 }
+
+test "the zipper shuts all the way in every lap, and is left shut at the end" (
+  length: Length,
+  seed: u32,
+) {
+  var last_shut_in = 0
+  watch(length, seed, (_, run) => {
+    if slider(run) == join_distance { last_shut_in = run.lap.number }
+    expect last_shut_in >= run.lap.number - 1
+    expect slider(run) == join_distance or not run.is_over()
+  })
+}
