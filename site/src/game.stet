@@ -100,8 +100,14 @@ task roll {
 }
 
 task pause_when_left {
-  loop {
-    await Window.wait_for(["blur", "visibilitychange"])
-    step_away()
-  }
+  loop { await step_away_when_left() }
+}
+
+fn step_away_when_left() {
+  // A page test can hide a tab, but can't take the focus from its window.
+  claim before Window.wait_for(events) { events.has("blur") and events.has("visibilitychange") }
+  claim after Window.wait_for(_) returned _ { step_away called }
+
+  await Window.wait_for(["blur", "visibilitychange"])
+  step_away()
 }
