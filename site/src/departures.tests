@@ -1,4 +1,5 @@
 import test_tabs { BrowserTab, css, wait }
+import time
 import ./helpers { is_held, open_game, play_lap, score }
 
 with test_tabs
@@ -56,6 +57,44 @@ test "today's train is the same for everyone, and changes overnight" {
   wait(24h)
   pick(mine, "Today's Train")
   expect cars(mine) != cars(yours) and name(mine) == "Today's Train"
+}
+
+fn train_for(day: Str) -> Text {
+  timetable.code(timetable.daily(time.Date.parse(day) else panic("{day} isn't a date")))
+}
+
+// A page's clock starts just after 09:00 UTC on 2027-03-01.
+test "today's train changes at the player's own midnight" {
+  (zone, until_midnight, day, next_day) = each(
+    ("Pacific/Honolulu", 1h, "2027-02-28", "2027-03-01"),
+    ("Pacific/Kiritimati", 1h, "2027-03-01", "2027-03-02"),
+    ("Asia/Kathmandu", 9h + 15m, "2027-03-01", "2027-03-02"),
+  )
+  tab = open_game("/", zone: zone)
+  wait(until_midnight - 2m)
+  pick(tab, "Today's Train")
+  expect cars(tab) == train_for(day)
+  wait(2m)
+  pick(tab, "Today's Train")
+  expect cars(tab) == train_for(next_day) and cars(tab) != train_for(day)
+}
+
+// Gives a score to each named train but these, and opens the page afresh.
+fn come_back(tab: BrowserTab, unsorted: [Str]) {
+  sorted = timetable.services.filter(it => not unsorted.has(it.name))
+  scores = sorted.map(it => "\"{timetable.code(it.train)}\": 10").join(",")
+  tab.store(:local, "logbook", `{"fewest_laps": {` + scores + "}}")
+  tab.reload()
+}
+
+test "the page opens at the first named train that has no score, or else at the day's" {
+  tab = open_game("/", zone: "Pacific/Honolulu")
+  come_back(tab, ["Double Seam", "Tight Fit"])
+  expect name(tab) == "Double Seam"
+  come_back(tab, ["The Great Snarl"])
+  expect name(tab) == "The Great Snarl"
+  come_back(tab, [])
+  expect name(tab) == "Today's Train" and cars(tab) == train_for("2027-02-28")
 }
 
 test "a broken link says so, and gives a train that can be played" {

@@ -2,8 +2,9 @@
 import test_tabs { BrowserTab, becomes_true, css, open_blank_tab }
 
 // The sound is off, since it would move a test from the simulated browser to a slower, real one.
-pub fn open_game(address: Str, browser: Str = "tab") -> BrowserTab {
+pub fn open_game(address: Str, browser: Str = "tab", zone: Str = "UTC") -> BrowserTab {
   tab = open_blank_tab(browser: browser)
+  tab.set_time_zone(zone)
   tab.store(:local, "sound", "false")
   tab.visit(address)
   tab
