@@ -42,3 +42,15 @@ pub fn play_lap(tab: BrowserTab, order: [Int], lefts: [Int]) {
     if lefts.has(car) { tab.key_up("space") }
   }
 }
+
+// Reads a car's thread from the drawing, as its column, the way it swings and its next column.
+pub fn thread(tab: BrowserTab, car: Int) -> List<Text> {
+  List.filled_by(tab.count(css(".lap")), index => {
+    path = tab.attribute(css(".lap:nth-of-type({index + 1}) [data-car='{car}'] .yarn"), "d") else ""
+    numbers =
+      path.replace("M", "").replace("C", "").split(' ').list().filter_map(word => word.to_int())
+    (top, branch, bottom) = (numbers[0], numbers[6], numbers[12])
+    side = if branch < bottom { "left" } else { "right" }
+    "{top / 46 + 1} {side} {bottom / 46 + 1}"
+  })
+}

@@ -1,5 +1,5 @@
 import test_tabs { BrowserTab, css, wait }
-import ./helpers { coach, is_held, open_game, play_lap }
+import ./helpers { coach, is_held, open_game, play_lap, thread }
 
 with test_tabs
 
@@ -15,18 +15,6 @@ fn finish_in_three_laps() -> BrowserTab {
   play_lap(tab, [4, 1, 2, 3], [1, 2, 3])
   wait(6s)
   tab
-}
-
-// Reads a car's thread from the drawing, as its column, the way it swings and its next column.
-fn thread(tab: BrowserTab, car: Int) -> List<Text> {
-  List.filled_by(tab.count(css(".lap")), index => {
-    path = tab.attribute(css(".lap:nth-of-type({index + 1}) [data-car='{car}'] .yarn"), "d") else ""
-    numbers =
-      path.replace("M", "").replace("C", "").split(' ').list().filter_map(word => word.to_int())
-    (top, branch, bottom) = (numbers[0], numbers[6], numbers[12])
-    side = if branch < bottom { "left" } else { "right" }
-    "{top / 46 + 1} {side} {bottom / 46 + 1}"
-  })
 }
 
 test "the braid traces each car through every lap" {
