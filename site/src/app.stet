@@ -11,6 +11,11 @@ import ./outcome { Outcome }
 import ./play { Play }
 import ./saved
 
+// A press or a release only counts once the train has caught up with it. No page test can check
+// that, since a test's events always fall on a frame.
+claim before game.put_on(_) { game.roll_until returned _ }
+claim before game.take_off(_) { game.roll_until returned _ }
+
 type OpenPanel = departures | help
 type Shortcut = pause | start_over | hint
 

@@ -33,13 +33,13 @@ test "holding sends cars left, and releasing sends them right" {
   expect coach(tab) == "All in order. Zipping up!"
 }
 
-test "a press counts from its own moment, and not from a frame's" {
+test "a press just before a car arrives sends it left, and one just after is too late" {
   is_early = each(true, false)
   tab = open_game("/")
   tab.set_frame_rate(5)
   tab.press("space")
 
-  // Car 3 arrives between the frames at 3.2 and 3.4 seconds.
+  // Car 3 arrives at 3.28 seconds. A wait ends with a frame, so the press falls on one.
   wait(if is_early { 3275ms } else { 3285ms })
   tab.key_down("space")
   wait(1500ms)

@@ -26,19 +26,29 @@ pub live has_started = @current.lap.elapsed > 0 or not @current.laps.is_empty()
 
 // An event can come between two frames, so the train is first brought up to the event's own time.
 pub fn hold(hand: Hand, time: F64) {
+  claim roll_until(time) called
+
   sound.play_switch()
   roll_until(time)
   if @current.is_over() { return }
-  if not @hands.has(hand) { @hands.push(hand) }
+  put_on(hand)
   @is_rolling = true
 }
 
 pub fn release(hand: Hand, time: F64) {
+  claim if (old @hands).has(hand) { roll_until(time) called }
+
   if not @hands.has(hand) { return }
   sound.play_switch()
   roll_until(time)
-  @hands.retain(other => other != hand)
+  take_off(hand)
 }
+
+fn put_on(hand: Hand) {
+  if not @hands.has(hand) { @hands.push(hand) }
+}
+
+fn take_off(hand: Hand) { @hands.retain(other => other != hand) }
 
 pub fn toggle_pause() {
   if @is_rolling { pause() } else { @is_rolling = not @current.is_over() }
