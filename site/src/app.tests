@@ -77,12 +77,22 @@ test "a pointer that slides off the button still lets go" {
   expect not is_held(tab)
 }
 
-test "a finger on the yard holds the switch, until the touch is interrupted" {
+test "a finger on the yard or the button holds the switch, until it lifts or is interrupted" {
   tab = open_game("/")
-  tab.finger_down(css(".ground"), 300.0, 150.0)
-  expect is_held(tab)
-  tab.cancel_touch()
-  expect not is_held(tab)
+  for (selector, y) in [(".ground", 150.0), ("#switch", 30.0)] {
+    for is_interrupted in [true, false] {
+      tab.finger_down(css(selector), 300.0, y)
+      expect is_held(tab)
+      if is_interrupted { tab.cancel_touch() } else { tab.finger_up() }
+      expect not is_held(tab)
+    }
+  }
+}
+
+test "the mouse's other button doesn't work the switch" {
+  tab = open_game("/")
+  tab.right_click(css("#switch"))
+  expect tab.is_visible("Press to start")
 }
 
 test "Enter holds the switch while its button has the focus" {
@@ -102,9 +112,11 @@ test "a pause stops the train, and there's a moment to get ready afterward" {
   wait(10s)
   expect coach(tab) == "Paused. Take your time to plan."
   tab.press("space")
-  wait(600ms)
+  wait(690ms)
   expect position(tab, 3) == stopped
-  wait(300ms)
+  wait(60ms)
+  expect position(tab, 3) != stopped
+  wait(150ms)
   expect 0.0 < stopped.0 - position(tab, 3).0 < 15.0
 }
 
@@ -119,14 +131,26 @@ test "a key that's held through a pause doesn't end it, and is still held afterw
   expect tab.is_visible("Sending left")
 }
 
-test "leaving the tab pauses the game and lets go of the switch" {
+test "holding P down pauses just once" {
   tab = start()
-  tab.key_down("space")
   wait(1s)
-  tab.hide()
-  wait(1m)
-  tab.show()
-  expect tab.is_visible("Press to go on") and not is_held(tab)
+  tab.key_down("p")
+  tab.key_repeat("p")
+  expect tab.is_visible("Press to go on")
+}
+
+test "leaving the tab pauses the game and lets go of the switch, every time" {
+  tab = start()
+  for _ in 0..2 {
+    tab.key_down("space")
+    wait(1s)
+    expect tab.is_visible("Sending left")
+    tab.hide()
+    wait(1m)
+    tab.show()
+    expect tab.is_visible("Press to go on") and not is_held(tab)
+    tab.key_up("space")
+  }
 }
 
 test "starting over puts the first order back, and waits" {

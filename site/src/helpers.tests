@@ -17,9 +17,10 @@ pub fn is_held(tab: BrowserTab) -> Bool { tab.attribute(css("#switch"), "aria-pr
 // The points in a path or a translation.
 pub fn points(tab: BrowserTab, selector: Str, attribute: Str) -> List<(F64, F64)> {
   var text = tab.attribute(css(selector), attribute) else panic("{selector} has no {attribute}")
-  for mark in ["translate(", ")", "M", "L"] { text = text.replace(mark, " ") }
+  for mark in ["translate(", "M", "L"] { text = text.replace(mark, " ") }
 
-  numbers = text.words().list().map(word => word.to_float() else panic("{word} isn't a number"))
+  (listed, _) = text.cut(')')
+  numbers = listed.words().list().map(word => word.to_float() else panic("{word} isn't a number"))
   List.filled_by(numbers.size / 2, i => (numbers[2 * i], numbers[2 * i + 1]))
 }
 

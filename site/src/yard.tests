@@ -40,6 +40,13 @@ test "the switch's line is where the branches part" {
   expect (line.y + line.height / 2.0 - (gap.y + gap.height / 2.0)).abs() < 0.5
 }
 
+test "each sign stands on the side of its own branch" {
+  tab = open_game("/")
+  expect tab.texts(css(".signpost.left")) == ["left"]
+  expect points(tab, ".signpost.left", "transform")[0].1 > 334.0
+  expect points(tab, ".signpost.right", "transform")[0].1 < 334.0
+}
+
 // The branches run leftward from x = 1020 to x = 156, on either side of y = 334. This is how far
 // from that line each layer reaches, between the two given xs.
 fn spread(tab: BrowserTab, from: F64 = 156.0, to: F64 = 1020.0) -> List<F64> {
