@@ -1,5 +1,5 @@
 // Steps that the page tests share. They play as a person does, by watching the picture.
-import test_tabs { BrowserTab, becomes_true, css, open_blank_tab }
+import test_tabs { BoundingBox, BrowserTab, becomes_true, css, open_blank_tab }
 
 // The sound is off, since it would move a test from the simulated browser to a slower, real one.
 pub fn open_game(address: Str, browser: Str = "tab", zone: Str = "UTC") -> BrowserTab {
@@ -13,6 +13,8 @@ pub fn open_game(address: Str, browser: Str = "tab", zone: Str = "UTC") -> Brows
 pub fn score(tab: BrowserTab) -> List<Text> { tab.texts(css(".patch dd")) }
 pub fn coach(tab: BrowserTab) -> Text { tab.texts(css(".coach")).join("") }
 pub fn is_held(tab: BrowserTab) -> Bool { tab.attribute(css("#switch"), "aria-pressed") == "true" }
+
+pub fn middle(box: BoundingBox) -> (F64, F64) { (box.x + box.width / 2.0, box.y + box.height / 2.0) }
 
 // The points in a path or a translation.
 pub fn points(tab: BrowserTab, selector: Str, attribute: Str) -> List<(F64, F64)> {

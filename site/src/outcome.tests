@@ -1,5 +1,5 @@
 import test_tabs { BrowserTab, css, wait }
-import ./helpers { coach, is_held, open_game, play_lap, thread }
+import ./helpers { coach, is_held, middle, open_game, play_lap, thread }
 
 with test_tabs
 
@@ -27,6 +27,32 @@ test "the braid traces each car through every lap" {
   expect tab.texts(css(".bead[transform='translate(0 150)']")) == ["1"]
 }
 
+test "on the screen, each thread runs unbroken from bead to bead, inside the picture" {
+  set_time_limit(120s)
+  tab = open_game("/?train=3-2-1")
+  tab.set_frame_rate(4)
+  tab.press("space")
+  play_lap(tab, [3, 2, 1], [2])
+  wait(90s)
+  frame = tab.bounding_box(css(".braid"))
+  for car in 1..=3 {
+    beads = tab.bounding_boxes(css(".strand[data-car='{car}'] circle"))
+    expect tab.texts(css(".strand[data-car='{car}'] .bead")) == List.filled(11, "{car}")
+    expect frame.y < beads[0].y and beads[10].y + beads[10].height < frame.y + frame.height
+    for lap, yarn in tab.bounding_boxes(css(".strand[data-car='{car}'] .yarn")) {
+      (top, bottom) = (middle(beads[lap]), middle(beads[lap + 1]))
+      expect (yarn.y - top.1).abs() < 1.0 and (yarn.y + yarn.height - bottom.1).abs() < 1.0
+
+      // A thread swings out on its branch's side, so its other edge is at a bead.
+      expect if car == 2 and lap == 0 {
+        (yarn.x + yarn.width - max(top.0, bottom.0)).abs() < 1.0
+      } else {
+        (yarn.x - min(top.0, bottom.0)).abs() < 1.0
+      }
+    }
+  }
+}
+
 test "each branch's band lies behind its own threads" {
   tab = finish_in_three_laps()
 
@@ -51,6 +77,16 @@ test "one car can be followed, and let go again" {
   )
   expect tab.count(css(".dimmed")) == 9 and tab.count(css(".dimmed[data-car='1']")) == 0
   tab.click("Follow car 1")
+  expect tab.count(css(".dimmed")) == 0
+}
+
+test "pointing at a bead follows its car, until the pointer leaves" {
+  tab = finish_in_three_laps()
+  tab.hover(css(".lap:first-of-type [data-car='3'] .bead"))
+  expect tab.is_visible(
+    "Car 3 started 1st, and went right to 3rd, then right to 4th, then left to 3rd."
+  )
+  tab.hover(css("h1"))
   expect tab.count(css(".dimmed")) == 0
 }
 
@@ -83,6 +119,7 @@ test "a train that's left alone stops after ten laps" {
   wait(6s)
   expect tab.is_visible("Still jumbled after 10 laps. It can be done in 1.")
   expect thread(tab, 4) == List.filled(10, "3 right 3")
+  expect tab.texts(css(".lost")) == List.filled(10, "lost 1 lap")
 }
 
 test "with one lap left, the player is told whether that's enough" {

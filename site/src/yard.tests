@@ -1,13 +1,13 @@
 import test_tabs { BrowserTab, becomes_true, css, wait }
-import ./helpers { open_game, play_lap, points }
+import ./helpers { middle, open_game, play_lap, points }
 
 with test_tabs
 
 // How far along the train's way the middle of something is on the screen, in pixels. At the switch,
 // that way is leftward on a wide screen and upward on a tall one.
 fn along(tab: BrowserTab, selector: Str, is_tall: Bool) -> F64 {
-  box = tab.bounding_box(css(selector))
-  if is_tall { -(box.y + box.height / 2.0) } else { -(box.x + box.width / 2.0) }
+  (x, y) = middle(tab.bounding_box(css(selector)))
+  if is_tall { -y } else { -x }
 }
 
 test "on the screen, a car takes its branch as its front wheels reach the switch's line" {
