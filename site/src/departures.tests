@@ -122,3 +122,19 @@ test "a train that has no name is followed by a shuffle of the same length" {
   tab.click("Next train")
   expect tab.count(css(".wagon")) == 5 and cars(tab) != "2-3-4-5-1"
 }
+
+test "after several laps, the name, the link, another try and the next train go by the first order" {
+  (button, expected) = each(("Try again", "3-5-1-4-2"), ("Next train", "7-3-1-5-6-2-4"))
+  tab = open_game("/?train=3-5-1-4-2")
+  tab.set_frame_rate(10)
+  tab.press("space")
+  play_lap(tab, [3, 5, 1, 4, 2], [5, 1, 2])
+  wait(5600ms)
+  play_lap(tab, [5, 1, 2, 3, 4], [1, 2, 3, 4])
+  wait(6s)
+  expect tab.texts(css(".service")) == ["Double Seam"]
+  tab.click("Copy a link")
+  expect (tab.copied() else "").ends_with("/?train=3-5-1-4-2")
+  tab.click(button)
+  expect cars(tab) == expected
+}

@@ -78,6 +78,20 @@ test "a run with a hint earns nothing, even if the hint was put away, but the ne
   expect tab.name_of(css(".award .stars")) == "3 of 3 stars"
 }
 
+test "a hint in a later lap costs the score too, and isn't left showing for the next try" {
+  tab = open_game("/")
+  tab.set_frame_rate(10)
+  tab.press("space")
+  play_lap(tab, [3, 1, 4, 2], [])
+  wait(5600ms)
+  tab.press("h")
+  play_lap(tab, [3, 1, 4, 2], [1, 2])
+  wait(6s)
+  expect tab.is_visible("1 over par") and tab.stored(:local, "logbook") is none
+  tab.click("Try again")
+  expect tab.count(css(".chalk")) == 0 and tab.attribute("Hint", "aria-pressed") == "false"
+}
+
 test "the game can be played when what's saved is damaged and the storage is full" {
   tab = open_blank_tab()
   tab.store(:local, "logbook", `{"fewest_laps": {"3-1-4-2": -5}}`)
