@@ -44,6 +44,7 @@ pub fn release(hand: Hand, time: F64) {
   take_off(hand)
 }
 
+// The claims in app.stet say when these two may be called.
 fn put_on(hand: Hand) {
   if not @hands.has(hand) { @hands.push(hand) }
 }

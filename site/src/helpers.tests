@@ -14,7 +14,9 @@ pub fn score(tab: BrowserTab) -> List<Text> { tab.texts(css(".patch dd")) }
 pub fn coach(tab: BrowserTab) -> Text { tab.texts(css(".coach")).join("") }
 pub fn is_held(tab: BrowserTab) -> Bool { tab.attribute(css("#switch"), "aria-pressed") == "true" }
 
-pub fn middle(box: BoundingBox) -> (F64, F64) { (box.x + box.width / 2.0, box.y + box.height / 2.0) }
+pub fn middle(box: BoundingBox) -> (F64, F64) {
+  (box.x + box.width / 2.0, box.y + box.height / 2.0)
+}
 
 // The points in a path or a translation.
 pub fn points(tab: BrowserTab, selector: Str, attribute: Str) -> List<(F64, F64)> {
