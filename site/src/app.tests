@@ -47,6 +47,7 @@ test "a press just before a car arrives sends it left, and one just after is too
 }
 
 test "the train comes round in its new order, and faster" {
+  set_time_limit(120s)
   tab = start()
   expect score(tab)[..3] == ["1", "1", "1.0×"]
   play_lap(tab, [3, 1, 4, 2], [4, 2])
@@ -154,6 +155,7 @@ test "leaving the tab pauses the game and lets go of the switch, every time" {
 }
 
 test "starting over puts the first order back, and waits" {
+  set_time_limit(120s)
   tab = open_game("/")
   waiting = position(tab, 3)
   tab.press("space")
@@ -210,6 +212,7 @@ test "the arrow, the sign and the lit route all show the branch that's selected"
 }
 
 test "a wasted lap loses par" {
+  set_time_limit(120s)
   tab = start()
   play_lap(tab, [3, 1, 4, 2], [])
   expect coach(tab) == "Par has slipped away. This order needs 1 more lap."

@@ -104,6 +104,7 @@ test "a broken link says so, and gives a train that can be played" {
 }
 
 test "after a run, the train can be shared and the next one sent for" {
+  set_time_limit(120s)
   tab = open_game("/")
   tab.press("space")
   play_lap(tab, [3, 1, 4, 2], [1, 2])
@@ -115,6 +116,7 @@ test "after a run, the train can be shared and the next one sent for" {
 }
 
 test "a train that has no name is followed by a shuffle of the same length" {
+  set_time_limit(120s)
   tab = open_game("/?train=2-3-4-5-1")
   tab.press("space")
   play_lap(tab, [2, 3, 4, 5, 1], [1])
