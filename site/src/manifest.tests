@@ -84,3 +84,14 @@ test "the hint follows the train into its next lap" {
   expect coach(tab) == "Still on par. This order needs 1 more lap."
   expect chalked(tab) == ["1", "2", "3", "4"]
 }
+
+test "a hint partway through a lap keeps par, if the player's own start did" {
+  tab = open_game("/?train=3-5-1-4-2")
+  tab.press("space")
+
+  // Sending 3 and 4 left is as good as sending the others.
+  play_lap(tab, [3], [3])
+  tab.press("h")
+  play_lap(tab, [5, 1, 4, 2], chalked(tab).filter_map(car => car.to_int()))
+  expect coach(tab) == "Still on par. This order needs 1 more lap."
+}
