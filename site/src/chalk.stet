@@ -1,14 +1,13 @@
 // The player's plan, as chalk marks on the cars that they mean to send left. Marks are only a
 // reminder, and never move the switch.
 import ./game
-import ./par { best_lefts }
 import ./train { Train }
 
 // Marks belong to an order of the cars, so they're still there on a second try.
 var marks_by_order = Map<Train, List<Int>>()
 
 pub live marks: List<Int> = if game.shows_hint and not game.current.order.is_sorted() {
-  best_lefts(game.current.order)
+  game.current.hint()
 } else {
   @marks_by_order.get(game.current.order) else []
 }

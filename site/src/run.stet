@@ -1,6 +1,6 @@
 // A whole attempt at one train, lap after lap until it's sorted or the shift is over.
 import ./lap { Lap, Side, Step, arrival, max_laps, return_time }
-import ./par { Plan, after_laps, par }
+import ./par { Plan, after_laps, best_lefts, par }
 import ./train { Train, is_in_order, zipped }
 
 pub type Run {
@@ -120,12 +120,26 @@ pub fn Run.side_at(self, place: Int) -> Side? {
 }
 
 // The next order, if just the `planned` ones go left of the cars that are still to come.
-pub fn Run.forecast(self, planned: [Int]) -> Train {
+pub fn Run.forecast(self, planned: [Int]) -> Train { @order.after_lap(@lefts_with(planned)) }
+
+fn Run.lefts_with(self, planned: [Int]) -> List<Int> {
+  claim every place, car in @order.cars {
+    result.has(car) == if @side_at(place) is some(side) { side == :left } else { planned.has(car) }
+  }
+
   var lefts = List<Int>()
   for place, car in @order.cars {
     goes_left = if @side_at(place) is some(side) { side == :left } else { planned.has(car) }
     if goes_left { lefts.push(car) }
   }
 
-  @order.after_lap(lefts)
+  lefts
+}
+
+// The cars that the hint chalks.
+pub fn Run.hint(self) -> List<Int> { best_lefts(@order) }
+
+// Whatever the player has done so far, no other chalk leads to an order that needs fewer laps.
+pub proof fn nothing_beats_the_hint(run: Run, other: List<Int>) {
+  claim par(run.forecast(run.hint())) <= par(run.forecast(other))
 }
