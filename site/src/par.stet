@@ -67,6 +67,61 @@ pub fn best_lefts(train: Train) -> List<Int> {
   lefts
 }
 
+// All the cars that go left in a best lap, once those that are `gone` have taken their branches.
+pub fn best_way_to_finish(train: Train, gone: [Int], gone_left: [Int]) -> List<Int> {
+  claim every car in 1..=train.cars.size {
+    if gone.has(car) {
+      result.has(car) == gone_left.has(car)
+    } else {
+      follows_chain(train.cars, result, car)
+    }
+  }
+
+  var lefts = List<Int>(), goes_left = true
+  for car in 1..=train.cars.size {
+    invariant every earlier in lefts { earlier < car }
+    invariant goes_left == (car == 1 or lefts.has(car - 1))
+    invariant every earlier in 1..car {
+      if gone.has(earlier) {
+        lefts.has(earlier) == gone_left.has(earlier)
+      } else {
+        follows_chain(train.cars, lefts, earlier)
+      }
+    }
+
+    if gone.has(car) {
+      goes_left = gone_left.has(car)
+    } else if car > 1 and is_ahead(train.cars, car, car - 1) {
+      goes_left = not goes_left
+    }
+
+    if goes_left { lefts.push(car) }
+  }
+
+  lefts
+}
+
+// Car 1 goes left. Any other goes the same way as the number before it, unless it starts a chain.
+pub spec fn follows_chain(cars: [Int], lefts: [Int], car: Int) -> Bool {
+  lefts.has(car) == (car == 1 or lefts.has(car - 1) != comes_first(cars, car, car - 1))
+}
+
+pub proof fn following_chains_is_best(before: Train, gone: [Int], lefts: [Int], other: [Int]) {
+  require every car in 1..=before.cars.size {
+    if gone.has(car) {
+      lefts.has(car) == other.has(car)
+    } else {
+      follows_chain(before.cars, lefts, car)
+    }
+  }
+
+  claim laps_needed(zipped(before.cars, lefts)) <= laps_needed(zipped(before.cars, other))
+
+  lap_keeps_cars(before.cars, lefts)
+  lap_keeps_cars(before.cars, other)
+  following_chains_walks_least(before.cars, lefts, other, before.cars.size)
+}
+
 pub spec fn laps_needed(cars: [Int]) -> Int { laps_to_join(breaks(cars, cars.size) + 1) }
 
 // Which chain a car is in, counting from 0.

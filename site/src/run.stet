@@ -1,6 +1,6 @@
 // A whole attempt at one train, lap after lap until it's sorted or the shift is over.
 import ./lap { Lap, Side, Step, arrival, max_laps, return_time }
-import ./par { Plan, after_laps, best_lefts, par }
+import ./par { Plan, after_laps, best_way_to_finish, par }
 import ./train { Train, is_in_order, zipped }
 
 pub type Run {
@@ -120,11 +120,19 @@ pub fn Run.side_at(self, place: Int) -> Side? {
 }
 
 // The next order, if just the `planned` ones go left of the cars that are still to come.
-pub fn Run.forecast(self, planned: [Int]) -> Train { @order.after_lap(@lefts_with(planned)) }
+pub fn Run.forecast(self, planned: [Int]) -> Train {
+  claim result.cars == zipped(@order.cars, @lefts_with(planned))
+
+  @order.after_lap(@lefts_with(planned))
+}
 
 fn Run.lefts_with(self, planned: [Int]) -> List<Int> {
   claim every place, car in @order.cars {
     result.has(car) == if @side_at(place) is some(side) { side == :left } else { planned.has(car) }
+  }
+
+  claim every car in 1..=@order.cars.size {
+    result.has(car) == if @gone().has(car) { @lap.lefts.has(car) } else { planned.has(car) }
   }
 
   var lefts = List<Int>()
@@ -137,9 +145,17 @@ fn Run.lefts_with(self, planned: [Int]) -> List<Int> {
 }
 
 // The cars that the hint chalks.
-pub fn Run.hint(self) -> List<Int> { best_lefts(@order) }
+pub fn Run.hint(self) -> List<Int> { best_way_to_finish(@order, @gone(), @lap.lefts) }
+
+// The cars of `order` that have already taken their branches.
+fn Run.gone(self) -> [Int] {
+  @order.cars[..if @lap.is_unzipped() { 0 } else { @lap.passed }]
+}
 
 // Whatever the player has done so far, no other chalk leads to an order that needs fewer laps.
 pub proof fn nothing_beats_the_hint(run: Run, other: List<Int>) {
   claim par(run.forecast(run.hint())) <= par(run.forecast(other))
+
+  (hinted, rival) = (run.lefts_with(run.hint()), run.lefts_with(other))
+  par.following_chains_is_best(run.order, run.gone(), hinted, rival)
 }

@@ -1,4 +1,4 @@
-import ./par { best_plan }
+import ./par { best_lefts, best_plan }
 import ./train { Length, any_train, train_of }
 
 // The side that someone following this plan has selected. They let go when it runs out.
@@ -61,4 +61,14 @@ test "a train of any length gets just the laps that it takes to sort, up to ten"
       expect run.laps.size == min(wasted + 1, 10) and run.order.is_sorted() == (wasted < 10)
     }
   }
+}
+
+test "the hint holds still while it's followed, and makes par" (length: Length, seed: u32) {
+  var run = Run(any_train(length, seed))
+  while not run.order.is_sorted() {
+    expect run.hint() == best_lefts(run.order).sorted()
+    run.roll(250, side_by_plan(run, List.filled(run.lap.number, run.hint())))
+  }
+
+  expect run.laps_over_par() == 0
 }

@@ -77,6 +77,26 @@ proof fn alternating_halves_chains(cars: [Int], lefts: [Int], car: Int) {
   }
 }
 
+// How many branches are left behind in counting from 1 up to `car` along the joined train.
+spec fn branches_walked(cars: [Int], lefts: [Int], car: Int) -> Int {
+  2 * breaks(zipped(cars, lefts), car) + (if lefts.has(car) { 0 } else { 1 })
+}
+
+proof fn following_chains_walks_least(cars: [Int], lefts: [Int], other: [Int], car: Int) {
+  require is_train(cars) and 1 <= car <= cars.size
+  require every number in 1..=cars.size {
+    lefts.has(number) == other.has(number) or follows_chain(cars, lefts, number)
+  }
+
+  claim branches_walked(cars, lefts, car) <= branches_walked(cars, other, car)
+
+  if car > 1 {
+    following_chains_walks_least(cars, lefts, other, car - 1)
+    order_after_lap(cars, lefts, car, car - 1)
+    order_after_lap(cars, other, car, car - 1)
+  }
+}
+
 proof fn each_lap_saves_at_most_one(cars: [Int], laps: [List<Int>]) {
   require is_train(cars)
   claim is_train(after_laps(cars, laps))
