@@ -16,3 +16,37 @@ test "one thumb can pause while the other holds the switch" {
   touch(tab, "Pause")
   expect tab.is_visible("Press to go on")
 }
+
+test "a touch presses any button once, as a click does, whether or not a finger holds the switch" {
+  set_time_limit(180s)
+  button = each("Chalk car 4", "Hint", "Pause", "Start over", "Trains", "How to play", "Sound")
+  is_holding = each(false, true)
+  screens = ["mouse", "finger"].map(pointer => {
+    tab = open_game("/", browser: pointer)
+    tab.finger_down(css("#switch"), 100.0, 30.0)
+    if not is_holding { tab.finger_up() }
+    wait(100ms)
+    before = tab.screen()
+    if pointer == "mouse" { tab.click(button) } else { touch(tab, button) }
+    after = tab.screen()
+    expect after != before
+    tab.close()
+    after
+  })
+
+  expect screens[0] == screens[1]
+}
+
+test "a second finger presses nothing if the button is disabled, or if it slides away" {
+  set_time_limit(120s)
+  tab = open_game("/")
+  tab.set_frame_rate(5)
+  tab.finger_down(css("#switch"), 100.0, 30.0)
+  wait(3500ms)
+  before = tab.screen()
+  touch(tab, css(".manifest li:first-child"))
+  tab.finger_down("Start over", 15.0, 15.0, finger: 2)
+  tab.finger_move("Start over", 15.0, -80.0, finger: 2)
+  tab.finger_up(finger: 2)
+  expect tab.screen() == before
+}
