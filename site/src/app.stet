@@ -2,6 +2,7 @@ import icons { Icon }
 import widgets/shortcuts { Command }
 import widgets/toasts
 import widgets/tooltips
+import ./button { Button }
 import ./controls
 import ./departures { Departures }
 import ./dispatcher
@@ -55,15 +56,15 @@ view Page() {
   >
     <header>
       <h1>"The Zipper Yard"</h1>
-      <button on.click={open(:departures)}>
+      <Button on.press={open(:departures)}>
         <Icon name={icons.train_front}/><span class="label">"Trains"</span>
-      </button>
-      <button on.click={open(:help)}>
+      </Button>
+      <Button on.press={open(:help)}>
         <Icon name={icons.book_open}/><span class="label">"How to play"</span>
-      </button>
-      <button aria-label="Sound" aria-pressed={saved.has_sound} on.click={saved.toggle_sound()}>
+      </Button>
+      <Button aria-label="Sound" aria-pressed={saved.has_sound} on.press={saved.toggle_sound()}>
         <Icon name={if saved.has_sound { icons.volume_2 } else { icons.volume_x }}/>
-      </button>
+      </Button>
     </header>
     if game.current.is_over() { <Outcome/> } else { <Play/> }
     if @open_panel == OpenPanel.departures { <Departures on.close={@open_panel = none}/> }

@@ -1,12 +1,17 @@
 // The switch's button, and the others beside it.
 import icons { Icon }
-import ./game
+import ./button { Button }
+import ./game { Hand }
 
-pub fn press(event: PointerEvent) {
-  if event.button == 0 { game.hold(:pointer(event.id), event.time_stamp) }
+fn hand_of(event: PointerEvent) -> Hand {
+  if event.touch or event.pen { :finger(event.id) } else { :mouse }
 }
 
-pub fn lift(event: PointerEvent) { game.release(:pointer(event.id), event.time_stamp) }
+pub fn press(event: PointerEvent) {
+  if event.button == 0 { game.hold(hand_of(event), event.time_stamp) }
+}
+
+pub fn lift(event: PointerEvent) { game.release(hand_of(event), event.time_stamp) }
 
 pub fn press_key(event: KeyEvent) {
   event.prevent_default()
@@ -44,14 +49,14 @@ pub view RunButtons() {
   live is_paused = game.has_started and not game.is_rolling
 
   <div class="run-buttons">
-    <button disabled={not game.has_started} on.click={game.toggle_pause()}>
+    <Button disabled={not game.has_started} on.press={game.toggle_pause()}>
       <Icon name={if @is_paused { icons.play } else { icons.pause }}/>
       <span class="label">
         if @is_paused { "Resume" } else { "Pause" }
       </span>
-    </button>
-    <button disabled={not game.has_started} on.click={game.start_over()}>
+    </Button>
+    <Button disabled={not game.has_started} on.press={game.start_over()}>
       <Icon name={icons.rotate_ccw}/><span class="label">"Start over"</span>
-    </button>
+    </Button>
   </div>
 }

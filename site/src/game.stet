@@ -10,7 +10,7 @@ import ./train { Train }
 const count_in = 700ms
 
 // Several things can hold the switch at once, and it springs back when the last lets go.
-pub type Hand = keyboard(Text) | pointer(Int)
+pub type Hand = keyboard(Text) | mouse | finger(Int)
 
 pub var current = Run(timetable.services[0].train)
 pub var is_rolling = false
@@ -22,6 +22,7 @@ pub var has_used_hint = false
 var rolled_until: F64? = none
 
 pub live selected = if @hands.is_empty() { Side.right } else { Side.left }
+pub live is_held_by_finger = @hands.any(hand => hand is :finger(_))
 pub live has_started = @current.lap.elapsed > 0 or not @current.laps.is_empty()
 
 // An event can come between two frames, so the train is first brought up to the event's own time.

@@ -1,5 +1,6 @@
 // The row of cars in which the next lap is planned.
 import icons { Icon }
+import ./button { Button }
 import ./chalk
 import ./game
 import ./paint
@@ -13,16 +14,16 @@ pub view Manifest() {
         is_marked = chalk.marks.has(car)
         taken = game.current.side_at(place)
         <li>
-          <button
+          <Button
             class="plain car"
             style.--hue={paint.hue(car, @order.cars.size)}
             aria-label="Chalk car {car}"
             aria-pressed={is_marked}
             disabled={taken is not none or game.current.is_coming_home()}
-            on.click={chalk.toggle(car)}
+            on.press={chalk.toggle(car)}
           >
             {car}
-          </button>
+          </Button>
           if taken is some(side) {
             <span class="tag {side.name}">{side.name}</span>
           } else if is_marked {
@@ -47,13 +48,13 @@ view Preview() {
 }
 
 pub view HintButton() {
-  <button
+  <Button
     class="hint"
     data-tip="Chalks a best lap for you, but the run earns no stars"
     aria-pressed={game.shows_hint}
     disabled={game.current.is_coming_home()}
-    on.click={game.show_hint(not game.shows_hint)}
+    on.press={game.show_hint(not game.shows_hint)}
   >
     <Icon name={icons.lightbulb}/><span class="label">"Hint"</span>
-  </button>
+  </Button>
 }
