@@ -179,7 +179,7 @@ test "the help pauses the game, and its example takes two laps" {
 
 test "the longest train and the switch fit on the screen together" {
   set_time_limit(120s)
-  (width, height) = each((360, 640), (390, 800), (844, 390), (820, 1180), (1280, 620))
+  (width, height) = each((360, 640), (390, 800), (844, 390), (820, 1180), (1280, 620), (700, 700))
   tab = open_game("/?train=8-5-10-12-4-2-9-7-6-3-11-1")
   tab.resize(width, height)
   button = tab.bounding_box(css("#switch"))
