@@ -195,6 +195,20 @@ test "the longest train and the switch fit on the screen together" {
   }
 }
 
+test "the whole game is in view in a window of any shape, from 320 by 540 up" {
+  set_time_limit(180s)
+  sides = [320, 375, 480, 540, 577, 640, 700, 768, 900, 1280]
+  tab = open_game("/?train=8-5-10-12-4-2-9-7-6-3-11-1")
+  tab.click("Hint")
+  for width in sides {
+    for height in sides.filter(side => max(width, side) >= 540) {
+      tab.resize(width, height)
+      expect tab.bounding_box(css("main")).height <= F64(height)
+      expect not tab.overflows_horizontally(css("html"))
+    }
+  }
+}
+
 test "the page stands up to random use" {
   set_time_limit(180s)
   tab = open_game("/")
