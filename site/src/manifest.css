@@ -51,7 +51,7 @@ li { display: grid; grid-template-rows: 2.6em 1.4em; justify-items: center; marg
 .hint[aria-pressed="true"] { border-color: var(--left); color: var(--left); }
 
 @media (orientation: portrait) {
-  .manifest { font-size: clamp(0.7rem, 3.4vw, 1.3rem); }
+  .manifest { font-size: clamp(0.6rem, min(3.4vw, 1.85vh), 1.3rem); }
   ol { column-gap: 0.3em; }
   .preview { min-height: 6em; }
   .preview b { display: block; }

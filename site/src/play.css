@@ -1,7 +1,7 @@
 .play {
   display: grid;
   grid-template:
-    "stage stage stage" minmax(15rem, 1fr)
+    "stage stage stage" minmax(9rem, 1fr)
     "coach coach coach" auto
     "manifest manifest manifest" auto
     "hint switch buttons" auto / 1fr minmax(18rem, 26rem) 1fr;
@@ -44,7 +44,7 @@
   }
 
   .stage { margin-left: -0.5rem; }
-  .coach { font-size: clamp(0.85rem, 3.6vw, 1.3rem); }
+  .coach { font-size: clamp(0.85rem, min(3.6vw, 2.4vh), 1.3rem); }
 
   .infield {
     --unit: min(100cqw / 450, 100cqh / 1280);
@@ -56,6 +56,6 @@
 }
 
 @media (orientation: landscape) and (max-height: 36rem) {
-  .play { grid-template-rows: minmax(9rem, 1fr) auto auto auto; gap: 0.15rem 0.6rem; }
+  .play { grid-template-rows: minmax(6rem, 1fr) auto auto auto; gap: 0.15rem 0.6rem; }
   .coach { font-size: 0.85rem; }
 }
