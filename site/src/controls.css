@@ -43,7 +43,7 @@ strong { font: 700 1.45rem/1.2 var(--font-heading); }
 
 @media (orientation: portrait) {
   .switch-button { height: 4.6rem; }
-  .run-buttons button { flex: 1; min-width: 0; }
+  .run-buttons :global(button) { flex: 1; min-width: 0; }
 }
 
 @media (max-height: 36rem) {
