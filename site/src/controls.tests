@@ -1,4 +1,4 @@
-import test_tabs { BrowserTab, css, wait }
+import test_tabs { BrowserTab, css, role, wait }
 import ./helpers { open_game }
 
 with test_tabs
@@ -49,4 +49,22 @@ test "a second finger presses nothing if the button is disabled, or if it slides
   tab.finger_move("Start over", 15.0, -80.0, finger: 2)
   tab.finger_up(finger: 2)
   expect tab.screen() == before
+}
+
+test "a Space that's held to the end doesn't scroll the verdict away" {
+  set_time_limit(120s)
+  tab = open_game("/?train=2-1")
+  tab.resize(800, 400)
+  tab.set_frame_rate(5)
+  tab.press("space")
+  wait(3700ms)
+  tab.key_down("space")
+  wait(7s)
+  before = tab.bounding_box(role(:heading, "Right on par!"))
+  for _ in 0..5 {
+    tab.key_repeat("space")
+    wait(300ms)
+  }
+
+  expect tab.bounding_box(role(:heading, "Right on par!")) == before
 }
