@@ -1,5 +1,5 @@
 import test_tabs { BrowserTab, css, role, wait }
-import ./helpers { open_game }
+import ./helpers { is_held, open_game }
 
 with test_tabs
 
@@ -67,4 +67,33 @@ test "a Space that's held to the end doesn't scroll the verdict away" {
   }
 
   expect tab.bounding_box(role(:heading, "Right on par!")) == before
+}
+
+test "a key that went down for the switch presses nothing else, wherever the focus goes" {
+  set_time_limit(180s)
+  (key, button) = (each("space", "enter"), each("Chalk car 4", "Pause", "Trains", "How to play"))
+  tab = open_game("/")
+  _ = tab.bounding_box(button)  // This moves the test to a real browser.
+  tab.focus(css("#switch"))
+  tab.key_down(key)
+  wait(100ms)
+  tab.click(button)
+  before = tab.screen()
+  tab.key_repeat(key)
+  expect tab.screen() == before
+  dialogs = tab.count(role(:dialog))
+  tab.key_up(key)
+  expect tab.count(role(:dialog)) == dialogs and not is_held(tab)
+}
+
+test "a long press of Space or Enter still presses a button that it began on" {
+  set_time_limit(120s)
+  key = each("space", "enter")
+  tab = open_game("/")
+  tab.click("Trains")
+  _ = tab.bounding_box("Close")  // This moves the test to a real browser.
+  tab.key_down(key)
+  tab.key_repeat(key)
+  tab.key_up(key)
+  expect tab.count(role(:dialog)) == 0 and tab.is_visible("Press to start")
 }
