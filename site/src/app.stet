@@ -39,6 +39,7 @@ fn open(panel: OpenPanel) {
 fn is_switch_key(event: KeyEvent) -> Bool { event.key == " " and not game.current.is_over() }
 
 fn key_down(event: KeyEvent) {
+  controls.ignore_repeat(event)
   if is_switch_key(event) { return controls.press_key(event) }
   shortcut = @listener.press(event, commands) else return
   if event.repeat { return }

@@ -18,6 +18,12 @@ pub fn press_key(event: KeyEvent) {
   if not event.repeat { game.hold(:keyboard(event.key), event.time_stamp) }
 }
 
+// A key that went down for the switch goes on repeating when the focus moves or the run ends. The
+// browser would press a button for that, or scroll the page.
+pub fn ignore_repeat(event: KeyEvent) {
+  if event.repeat and event.key is " " | "Enter" { event.prevent_default() }
+}
+
 pub view SwitchButton() {
   // With a handler for moves, the button hears the release even if the pointer has slid off it.
   <button

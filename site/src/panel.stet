@@ -1,9 +1,15 @@
 import icons { Icon }
 import widgets/dialog
+import ./controls
 
 // A dialog with a title and a button to close it.
 pub view Panel(title: Str, children: view(), on.close) {
-  <dialog.Dialog class="panel" aria-label={title} on.close={on.close()}>
+  <dialog.Dialog
+    class="panel"
+    aria-label={title}
+    on.close={on.close()}
+    on.keydown={controls.ignore_repeat(event)}
+  >
     <header>
       <h2>{title}</h2>
       <button aria-label="Close" on.click={on.close()}><Icon name={icons.x}/></button>
