@@ -97,3 +97,17 @@ test "a long press of Space or Enter still presses a button that it began on" {
   tab.key_up(key)
   expect tab.count(role(:dialog)) == 0 and tab.is_visible("Press to start")
 }
+
+test "P doesn't start a train that's waiting" {
+  tab = open_game("/")
+  tab.press("p")
+  wait(1s)
+  expect tab.is_visible("Press to start")
+}
+
+test "a hint that's taken before the start can be undone without a keyboard" {
+  tab = open_game("/")
+  expect tab.is_disabled("Start over")
+  tab.click("Hint")
+  expect tab.is_enabled("Start over")
+}
