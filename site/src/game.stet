@@ -53,7 +53,7 @@ fn put_on(hand: Hand) {
 fn take_off(hand: Hand) { @hands.retain(other => other != hand) }
 
 pub fn toggle_pause() {
-  if @is_rolling { pause() } else { @is_rolling = not @current.is_over() }
+  if @is_rolling { pause() } else { @is_rolling = @has_started and not @current.is_over() }
 }
 
 fn pause() {
