@@ -140,3 +140,27 @@ test "after several laps, the name, the link, another try and the next train go 
   tab.click(button)
   expect cars(tab) == expected
 }
+
+test "the next train isn't the one that has just been played" {
+  tab = open_game("/?train=2-3-1")
+  tab.set_frame_rate(4)
+  for _ in 0..2 {
+    played = cars(tab)
+    tab.press("space")
+    wait(90s)
+    tab.click("Next train")
+    expect cars(tab) != played
+  }
+}
+
+test "a shuffle isn't the train that's in the yard" {
+  set_time_limit(120s)
+  tab = open_game("/")
+  for _ in 0..20 {
+    before = cars(tab)
+    tab.click("Trains")
+    tab.type("Cars to shuffle", "3")
+    tab.click("Shuffle")
+    expect cars(tab) != before
+  }
+}
