@@ -26,9 +26,15 @@ pub fn send(chosen: Train) {
   }
 }
 
-pub fn send_shuffled(size: ShuffleSize) { send(timetable.shuffled(size, Random.below(1 << 40))) }
+pub fn send_shuffled(size: ShuffleSize) {
+  claim before send(chosen) { chosen != old game.current.start }
+
+  send(timetable.shuffled(size, Random.below(1 << 40)))
+}
 
 pub fn send_next() {
+  claim before send(chosen) { chosen != old game.current.start }
+
   last = game.current.start
   if timetable.after(last) is some(next) { return send(next) }
   send_shuffled(max(last.cars.size, 3))
