@@ -29,7 +29,7 @@ pub fn send(chosen: Train) {
 pub fn send_shuffled(size: ShuffleSize) {
   claim before send(chosen) { chosen != old game.current.start }
 
-  send(timetable.shuffled(size, Random.below(1 << 40)))
+  send(timetable.shuffled(size, Random.below(1 << 40), unlike: game.current.start))
 }
 
 pub fn send_next() {

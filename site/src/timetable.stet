@@ -80,14 +80,14 @@ pub fn after(current: Train) -> Train? {
 
 pub type ShuffleSize = Int where 3 <= it <= max_cars
 
-pub fn shuffled(size: ShuffleSize, seed: Int) -> Train {
-  claim not result.is_sorted()
+pub fn shuffled(size: ShuffleSize, seed: Int, unlike: Train? = none) -> Train {
+  claim not result.is_sorted() and unlike != result
 
   var cars = List.filled_by(size, place => place + 1), rng = random.new(seed)
   loop {
     rng.shuffle(edit cars)
     drawn = Train.of(cars) else panic("a shuffle loses no car")
-    if not drawn.is_sorted() { return drawn }
+    if not drawn.is_sorted() and unlike != drawn { return drawn }
   }
 }
 
