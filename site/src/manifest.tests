@@ -95,3 +95,13 @@ test "a hint partway through a lap keeps par, if the player's own start did" {
   play_lap(tab, [5, 1, 4, 2], chalked(tab).filter_map(car => car.to_int()))
   expect coach(tab) == "Still on par. This order needs 1 more lap."
 }
+
+test "there's no chalk to follow after the tenth lap" {
+  tab = open_game("/")
+  tab.set_frame_rate(4)
+  tab.click("Hint")
+  tab.press("space")
+  wait(85s)
+  expect coach(tab) == "That was the last of your 10 laps."
+  expect tab.texts(css(".preview b")) == []
+}
