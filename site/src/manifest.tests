@@ -105,3 +105,20 @@ test "there's no chalk to follow after the tenth lap" {
   expect coach(tab) == "That was the last of your 10 laps."
   expect tab.texts(css(".preview b")) == []
 }
+
+test "however a run goes, its chalk shows for just as long as there's a car to send" {
+  set_time_limit(120s)
+  (button, wasted_laps) = (each("Chalk car 1", "Hint"), each(0, 9, 10))
+  tab = open_game("/?train=2-1")
+  tab.set_frame_rate(10)
+  tab.click(button)
+  tab.press("space")
+  for lap in 0..min(wasted_laps + 1, 10) {
+    if lap > 0 { wait(5600ms) }
+    expect chalked(tab) == ["1"] and tab.texts(css(".preview b")) == ["1 2"]
+    play_lap(tab, [2, 1], List.filled(if lap < wasted_laps { 0 } else { 1 }, 1))
+    expect chalked(tab).is_empty() == (lap == min(wasted_laps, 9))
+  }
+
+  expect tab.texts(css(".preview b")) == []
+}
