@@ -6,7 +6,9 @@ import ./train { Train }
 // Marks belong to an order of the cars, so they're still there on a second try.
 var marks_by_order = Map<Train, List<Int>>()
 
-pub live marks: List<Int> = if game.shows_hint and not game.current.order.is_sorted() {
+pub live marks: List<Int> = if game.current.is_coming_home() {
+  []
+} else if game.shows_hint {
   game.current.hint()
 } else {
   @marks_by_order.get(game.current.order) else []
