@@ -188,7 +188,7 @@ test "the longest train and the switch fit on the screen together" {
 
   // On a tall screen the train runs upward, so its left is the screen's left.
   (left, right) = (tab.bounding_box(css(".arrow.left")), tab.bounding_box(css(".arrow.right")))
-  expect if height > width {
+  expect if height >= width {
     left.x + left.width < right.x
   } else {
     left.y > right.y + right.height
