@@ -7,6 +7,7 @@ sys.dont_write_bytecode = True
 from chromium import open_tab
 
 LONG_TRAIN = "/?train=10-7-12-6-2-5-4-9-3-11-8-1"
+MOUSE_BITS = {"left": 1, "right": 2, "middle": 4}
 
 
 def middle_of(tab, selector):
@@ -17,6 +18,22 @@ def middle_of(tab, selector):
 def switch_says(tab):
     tab.evaluate("new Promise(done => requestAnimationFrame(() => requestAnimationFrame(done)))")
     return tab.evaluate("document.querySelector('#switch strong').textContent")
+
+
+def work_mouse(tab, selector, buttons):
+    """Presses each button in turn, or releases it if it's down, and yields those that are down."""
+    down = set()
+    for button in buttons:
+        down ^= {button}
+        tab.call(
+            "Input.dispatchMouseEvent",
+            type="mousePressed" if button in down else "mouseReleased",
+            button=button,
+            buttons=sum(MOUSE_BITS[held] for held in down),
+            clickCount=1,
+            **middle_of(tab, selector),
+        )
+        yield down
 
 
 class RealBrowser(unittest.TestCase):
@@ -41,6 +58,12 @@ class RealBrowser(unittest.TestCase):
                   .map(wheels => wheels.matches('.front'))"""
             )
             self.assertEqual(white, [True] * 12)
+
+    def test_the_main_button_lets_go_while_another_is_down(self):
+        with open_tab() as tab:
+            tab.visit(LONG_TRAIN)
+            said = [switch_says(tab) for _ in work_mouse(tab, "#switch", ["left", "right", "left"])]
+            self.assertEqual(said, ["Sending left", "Sending left", "Sending right"])
 
 
 unittest.main()
