@@ -1,5 +1,6 @@
 #!/usr/bin/env python3
 """Tests of the built site, for what Stet's page tests have no steps to do or to see."""
+import random
 import sys
 import unittest
 
@@ -64,6 +65,15 @@ class RealBrowser(unittest.TestCase):
             tab.visit(LONG_TRAIN)
             said = [switch_says(tab) for _ in work_mouse(tab, "#switch", ["left", "right", "left"])]
             self.assertEqual(said, ["Sending left", "Sending left", "Sending right"])
+
+    def test_the_switch_is_left_just_while_the_main_button_is_down(self):
+        drawn = random.Random(1).choices(list(MOUSE_BITS), k=40)
+        for selector in ["#switch", ".ground"]:
+            with open_tab() as tab:
+                tab.visit(LONG_TRAIN)
+                for down in work_mouse(tab, selector, ["right", "left"] + drawn):
+                    is_left = switch_says(tab) == "Sending left"
+                    self.assertEqual(is_left, "left" in down, f"{sorted(down)} on {selector}")
 
 
 unittest.main()
