@@ -54,6 +54,8 @@ view Page() {
   <main
     on.keydown={key_down(event)}
     on.keyup={game.release(:keyboard(event.key), event.time_stamp)}
+    on.pointerup={controls.lift(event)}
+    on.pointercancel={controls.lift(event)}
   >
     <header>
       <h1>"The Zipper Yard"</h1>

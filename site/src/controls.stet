@@ -11,6 +11,14 @@ pub fn press(event: PointerEvent) {
   if event.button == 0 { game.hold(hand_of(event), event.time_stamp) }
 }
 
+// A mouse's pointer events miss a button that moves while another is down, so a mouse is heard by
+// its own events. Preventing the default here stops a finger from sending those too.
+pub fn put_finger_down(event: PointerEvent) {
+  if hand_of(event) == :mouse { return }
+  event.prevent_default()
+  press(event)
+}
+
 pub fn lift(event: PointerEvent) { game.release(hand_of(event), event.time_stamp) }
 
 pub fn press_key(event: KeyEvent) {
@@ -31,10 +39,10 @@ pub view SwitchButton() {
     class="plain switch-button"
     class.rolling={game.is_rolling}
     aria-pressed={game.selected == :left}
-    on.pointerdown={press(event)}
+    on.pointerdown={put_finger_down(event)}
     on.pointermove={}
-    on.pointerup={lift(event)}
-    on.pointercancel={lift(event)}
+    on.mousedown={press(event)}
+    on.mouseup={if event.button == 0 { lift(event) }}
     on.contextmenu.prevent={}
     on.keydown.enter={press_key(event)}
   >

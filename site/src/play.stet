@@ -25,10 +25,10 @@ pub view Play() {
     <div class="stage">
       <div
         class="ground"
-        on.pointerdown={controls.press(event)}
+        on.pointerdown={controls.put_finger_down(event)}
         on.pointermove={}
-        on.pointerup={controls.lift(event)}
-        on.pointercancel={controls.lift(event)}
+        on.mousedown={controls.press(event)}
+        on.mouseup={if event.button == 0 { controls.lift(event) }}
         on.contextmenu.prevent={}
       >
         <Yard
