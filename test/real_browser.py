@@ -9,6 +9,7 @@ from chromium import open_tab
 
 LONG_TRAIN = "/?train=10-7-12-6-2-5-4-9-3-11-8-1"
 MOUSE_BITS = {"left": 1, "right": 2, "middle": 4}
+SWITCH_PITCH = 110
 
 
 def middle_of(tab, selector):
@@ -35,6 +36,38 @@ def work_mouse(tab, selector, buttons):
             **middle_of(tab, selector),
         )
         yield down
+
+
+def hold_for_two_cars(tab, hand):
+    """Holds from the start until two cars of 3 1 4 2 have passed, and waits for the lap's tune.
+
+    Returns each tone as its pitch in hertz and the moment that it's due to sound.
+    """
+    tab.visit("/?train=3-1-4-2")
+    tab.evaluate(
+        """window.tones = []
+        const start = OscillatorNode.prototype.start
+        OscillatorNode.prototype.start = function (time) {
+          tones.push([Math.round(this.frequency.value), time])
+          start.call(this, time)
+        }"""
+    )
+    point = middle_of(tab, "#switch")
+    key, mouse = {"key": " ", "code": "Space"}, {"button": "left", "clickCount": 1, **point}
+    device, down, up = {
+        "key": ("Key", dict(key, type="keyDown"), dict(key, type="keyUp")),
+        "mouse": ("Mouse", dict(mouse, type="mousePressed"), dict(mouse, type="mouseReleased")),
+        "finger": (
+            "Touch",
+            {"type": "touchStart", "touchPoints": [point]},
+            {"type": "touchEnd", "touchPoints": []},
+        ),
+    }[hand]
+    tab.call(f"Input.dispatch{device}Event", **down)
+    tab.wait_until("document.querySelector('[aria-label=\"Chalk car 1\"]').disabled")
+    tab.call(f"Input.dispatch{device}Event", **up)
+    tab.wait_until("!document.querySelector('.tag')")
+    return tab.evaluate("tones")
 
 
 class RealBrowser(unittest.TestCase):
@@ -74,6 +107,11 @@ class RealBrowser(unittest.TestCase):
                 for down in work_mouse(tab, selector, ["right", "left"] + drawn):
                     is_left = switch_says(tab) == "Sending left"
                     self.assertEqual(is_left, "left" in down, f"{sorted(down)} on {selector}")
+
+    def test_notes_dont_pile_up_behind_a_first_touch(self):
+        with open_tab() as tab:
+            tones = hold_for_two_cars(tab, "finger")
+            self.assertEqual([pitch for pitch, time in tones if time == 0 and pitch != SWITCH_PITCH], [])
 
 
 unittest.main()
