@@ -113,5 +113,18 @@ class RealBrowser(unittest.TestCase):
             tones = hold_for_two_cars(tab, "finger")
             self.assertEqual([pitch for pitch, time in tones if time == 0 and pitch != SWITCH_PITCH], [])
 
+    def test_with_any_hand_the_notes_come_one_at_a_time_and_in_order(self):
+        for hand in ["key", "mouse", "finger"]:
+            with open_tab() as tab:
+                tones = hold_for_two_cars(tab, hand)
+                pitches, times = zip(*(tone for tone in tones if tone[0] != SWITCH_PITCH))
+                self.assertEqual(list(times), sorted(set(times)), hand)
+                self.assertEqual(len(tones) - len(pitches), 2, "a click down, and a click up")
+
+                # Each car sounds as it passes, once sound is allowed, and then the train does.
+                self.assertEqual(pitches[-4:], (330, 262, 392, 294))
+                if hand != "finger":
+                    self.assertEqual(pitches[:-4], (330, 262, 392, 294))
+
 
 unittest.main()
