@@ -14,10 +14,14 @@ pub fn play_switch() {
   ring(110.0, seconds: 0.06)
 }
 
-pub fn play_car(car: Int) { ring(frequency(car)) }
+// Until the browser allows sound, notes would wait, and then all ring at once.
+pub fn play_car(car: Int, delay: F64 = 0.0) {
+  context = @audio else return
+  if context.state == :running { ring(frequency(car), delay: delay) }
+}
 
 pub fn play_train(cars: [Int]) {
-  for place, car in cars { ring(frequency(car), delay: 0.9 + 0.11 * F64(place)) }
+  for place, car in cars { play_car(car, delay: 0.9 + 0.11 * F64(place)) }
 }
 
 fn frequency(car: Int) -> F64 {
