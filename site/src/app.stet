@@ -17,6 +17,10 @@ import ./saved
 claim before game.put_on(_) { game.roll_until returned _ }
 claim before game.take_off(_) { game.roll_until returned _ }
 
+// These are the only ways to the switch, and each claims to pass on its event's own time.
+claim never uses game.hold except [controls.press, controls.press_key]
+claim never uses game.release except [controls.lift, controls.lift_key]
+
 type OpenPanel = departures | help
 type Shortcut = pause | start_over | hint
 
@@ -53,7 +57,7 @@ fn key_down(event: KeyEvent) {
 view Page() {
   <main
     on.keydown={key_down(event)}
-    on.keyup={game.release(:keyboard(event.key), event.time_stamp)}
+    on.keyup={controls.lift_key(event)}
     on.pointerup={controls.lift(event)}
     on.pointercancel={controls.lift(event)}
   >

@@ -8,6 +8,8 @@ fn hand_of(event: PointerEvent) -> Hand {
 }
 
 pub fn press(event: PointerEvent) {
+  claim if event.button == 0 { game.hold(_, event.time_stamp) called }
+
   if event.button == 0 { game.hold(hand_of(event), event.time_stamp) }
 }
 
@@ -19,11 +21,23 @@ pub fn put_finger_down(event: PointerEvent) {
   press(event)
 }
 
-pub fn lift(event: PointerEvent) { game.release(hand_of(event), event.time_stamp) }
+pub fn lift(event: PointerEvent) {
+  claim game.release(_, event.time_stamp) called
+
+  game.release(hand_of(event), event.time_stamp)
+}
 
 pub fn press_key(event: KeyEvent) {
+  claim if not event.repeat { game.hold(_, event.time_stamp) called }
+
   event.prevent_default()
   if not event.repeat { game.hold(:keyboard(event.key), event.time_stamp) }
+}
+
+pub fn lift_key(event: KeyEvent) {
+  claim game.release(_, event.time_stamp) called
+
+  game.release(:keyboard(event.key), event.time_stamp)
 }
 
 // A key that went down for the switch goes on repeating when the focus moves or the run ends. The
