@@ -1,10 +1,10 @@
 import random
 import ./train { Length, any_train }
 
-// Plays up to three laps with the switch thrown at random, and looks at every frame.
+// Plays a whole run with the switch thrown at random, and looks at every frame.
 fn watch(length: Length, seed: u32, look: fn(Run, Run)) {
   var run = Run(any_train(length, seed)), rng = random.new(seed)
-  while not run.is_over() and run.lap.number <= 3 {
+  while not run.is_over() {
     before = copy run
     run.roll(50, if rng.chance(0.5) { :left } else { :right })
     look(before, run)
@@ -43,9 +43,15 @@ test "no car jumps, even from one lap to the next" (length: Length, seed: u32) {
   watch(length, seed, (before, run) => {
     earlier = cars(before).sorted_by(car => car.number)
     steady_move = 50.0 * pitch / F64(beat(run.lap.number))
-    limit = if before.lap.number == run.lap.number { 50.0 } else { steady_move + 1.0 }
     for car in cars(run) {
-      expect gap(car.pose(), earlier[car.number - 1].pose()) < limit
+      was = earlier[car.number - 1]
+      (moved, advance) = (gap(car.pose(), was.pose()), car.front - was.front)
+      if before.lap.number == run.lap.number {
+        // Where a branch slants, it's up to 19% longer than the center line.
+        expect advance < 50.0 and moved <= 1.19 * advance + 0.001
+      } else {
+        expect moved < steady_move + 1.0
+      }
     }
   })
 }
