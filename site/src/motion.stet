@@ -57,7 +57,10 @@ fn rolled_out(run: Run) -> F64 { rolled(run) - train_length(run.lap) }
 fn rolled(run: Run) -> F64 {
   current = run.lap
   speed = pitch / F64(beat(current.number))
-  steady = speed * F64(min(current.elapsed, current.last_arrival()) - arrival(current.number, 0))
+  since_first = min(current.elapsed, current.last_arrival()) - arrival(current.number, 0)
+
+  // Dividing last puts each car exactly on the switch when it's due.
+  steady = pitch * F64(since_first) / F64(beat(current.number))
   if not current.is_unzipped() { return steady }
 
   (goal, last_speed) = destination(run)
