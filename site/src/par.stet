@@ -81,13 +81,6 @@ pub fn best_way_to_finish(train: Train, gone: [Int], gone_left: [Int]) -> List<I
   for car in 1..=train.cars.size {
     invariant every earlier in lefts { earlier < car }
     invariant goes_left == (car == 1 or lefts.has(car - 1))
-    invariant every earlier in 1..car {
-      if gone.has(earlier) {
-        lefts.has(earlier) == gone_left.has(earlier)
-      } else {
-        follows_chain(train.cars, lefts, earlier)
-      }
-    }
 
     if gone.has(car) {
       goes_left = gone_left.has(car)
@@ -118,7 +111,6 @@ pub proof fn following_chains_is_best(before: Train, gone: [Int], lefts: [Int], 
   claim laps_needed(zipped(before.cars, lefts)) <= laps_needed(zipped(before.cars, other))
 
   lap_keeps_cars(before.cars, lefts)
-  lap_keeps_cars(before.cars, other)
   following_chains_walks_least(before.cars, lefts, other, before.cars.size)
 }
 
