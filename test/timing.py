@@ -1,0 +1,107 @@
+#!/usr/bin/env python3
+"""Tests of the built site's timing, with frames and events that fall wherever a test puts them.
+
+In a page test every event falls on a frame, and is delivered at once. Times here are milliseconds
+from the first press.
+"""
+import contextlib
+import sys
+import unittest
+
+sys.dont_write_bytecode = True
+from chromium import open_tab
+
+FRAME = 1000 / 60
+
+# Every game is dated in the same stretch of the page's past, so that none has to wait for the clock.
+FIRST_PRESS = 500.5
+LONGEST_GAME = 6500
+
+FRAMES_BY_HAND = """
+  const waiting = new Map()
+  let lastId = 0
+  window.requestAnimationFrame = callback => (waiting.set(++lastId, callback), lastId)
+  window.cancelAnimationFrame = id => waiting.delete(id)
+  window.runFrames = async times => {
+    for (const time of times) {
+      const callbacks = [...waiting.values()]
+      waiting.clear()
+      for (const callback of callbacks) callback(time)
+      await scheduler.postTask(() => {})
+    }
+  }
+  addEventListener('keyup', event => { window.firstStamp ??= event.timeStamp }, true)
+"""
+
+
+class Game:
+    """The train 3 1 4 2, on a page that has a frame only when it's given one."""
+
+    def __init__(self, tab):
+        self.tab = tab
+        tab.call("Page.addScriptToEvaluateOnNewDocument", source=FRAMES_BY_HAND)
+        tab.visit("/?train=3-1-4-2")
+        tab.wait_until(f"performance.now() > {FIRST_PRESS + LONGEST_GAME}")
+
+        # Chromium takes an event's time by the wall clock, so see what the page makes of one.
+        sent = tab.evaluate("performance.timeOrigin") + FIRST_PRESS
+        tab.call("Input.dispatchKeyEvent", type="keyUp", key="Shift", timestamp=sent / 1000)
+        self.first_press = sent + FIRST_PRESS - tab.evaluate("firstStamp")
+
+    def start_over(self, focus=None):
+        for is_down in [True, False]:
+            self.key(0, is_down, key="r")
+        self.next_frame = FRAME / 2
+        self.tab.evaluate("document.activeElement.blur()")
+        if focus:
+            self.tab.evaluate(f"document.querySelector('{focus}').focus()")
+
+    def send(self, device, time, **event):
+        """Delivers an event now, which was made at `time`."""
+        timestamp = (self.first_press + time) / 1000
+        self.tab.call(f"Input.dispatch{device}Event", timestamp=timestamp, **event)
+
+    def key(self, time, is_down, key=" "):
+        self.send("Key", time, type="keyDown" if is_down else "keyUp", key=key)
+
+    def run_until(self, time):
+        times = []
+        while self.next_frame <= time:
+            times.append(FIRST_PRESS + self.next_frame)
+            self.next_frame += FRAME
+        self.tab.evaluate(f"runFrames({times})")
+
+    def stall_until(self, time):
+        self.next_frame = time
+
+    def sides(self):
+        """The branches that the page shows the cars to have taken, from the front."""
+        return self.tab.evaluate("[...document.querySelectorAll('.tag')].map(tag => tag.textContent)")
+
+
+class Timing(unittest.TestCase):
+    @classmethod
+    def setUpClass(cls):
+        stack = contextlib.ExitStack()
+        cls.addClassCleanup(stack.close)
+        cls.game = Game(stack.enter_context(open_tab()))
+
+    def test_a_press_or_a_release_on_a_busy_page_counts_from_when_it_was_made(self):
+        game = self.game
+        for focus in [None, "#switch"]:
+            for is_down, side in [(True, "left"), (False, "right")]:
+                with self.subTest(focus=focus, is_down=is_down):
+                    game.start_over(focus)
+                    game.key(0, True)
+                    if is_down:
+                        game.key(1, False)
+                    game.run_until(3160)
+                    game.stall_until(3360)
+                    game.key(3220, is_down)
+                    game.run_until(3400)
+                    sides = game.sides()
+                    game.key(3400, False)
+                    self.assertEqual(sides, [side])
+
+
+unittest.main()
