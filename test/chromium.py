@@ -45,6 +45,10 @@ class Tab:
             assert time.monotonic() < deadline, f"never true: {condition}"
             time.sleep(0.05)
 
+    def middle_of(self, selector):
+        box = self.evaluate(f"document.querySelector('{selector}').getBoundingClientRect().toJSON()")
+        return {"x": box["x"] + box["width"] / 2, "y": box["y"] + box["height"] / 2}
+
     def visit(self, address):
         self.evaluate("window.isOldPage = true")
         self.call("Page.navigate", url=self.origin + address)

@@ -12,11 +12,6 @@ MOUSE_BITS = {"left": 1, "right": 2, "middle": 4}
 SWITCH_PITCH = 110
 
 
-def middle_of(tab, selector):
-    box = tab.evaluate(f"document.querySelector('{selector}').getBoundingClientRect().toJSON()")
-    return {"x": box["x"] + box["width"] / 2, "y": box["y"] + box["height"] / 2}
-
-
 def switch_says(tab):
     tab.evaluate("new Promise(done => requestAnimationFrame(() => requestAnimationFrame(done)))")
     return tab.evaluate("document.querySelector('#switch strong').textContent")
@@ -33,7 +28,7 @@ def work_mouse(tab, selector, buttons):
             button=button,
             buttons=sum(MOUSE_BITS[held] for held in down),
             clickCount=1,
-            **middle_of(tab, selector),
+            **tab.middle_of(selector),
         )
         yield down
 
@@ -52,7 +47,7 @@ def hold_for_two_cars(tab, hand):
           start.call(this, time)
         }"""
     )
-    point = middle_of(tab, "#switch")
+    point = tab.middle_of("#switch")
     key, mouse = {"key": " ", "code": "Space"}, {"button": "left", "clickCount": 1, **point}
     device, down, up = {
         "key": ("Key", dict(key, type="keyDown"), dict(key, type="keyUp")),

@@ -5,6 +5,7 @@ In a page test every event falls on a frame, and is delivered at once. Times her
 from the first press.
 """
 import contextlib
+import random
 import sys
 import unittest
 
@@ -13,9 +14,12 @@ from chromium import open_tab
 
 FRAME = 1000 / 60
 
+# The last car is left out, since the row of tiles stops showing the sides once it has passed.
+CARS_DUE = [3280, 4100, 4920]
+
 # Every game is dated in the same stretch of the page's past, so that none has to wait for the clock.
 FIRST_PRESS = 500.5
-LONGEST_GAME = 6500
+LONGEST_GAME = 5100
 
 FRAMES_BY_HAND = """
   const waiting = new Map()
@@ -41,6 +45,7 @@ class Game:
         self.tab = tab
         tab.call("Page.addScriptToEvaluateOnNewDocument", source=FRAMES_BY_HAND)
         tab.visit("/?train=3-1-4-2")
+        self.switch = tab.middle_of("#switch")
         tab.wait_until(f"performance.now() > {FIRST_PRESS + LONGEST_GAME}")
 
         # Chromium takes an event's time by the wall clock, so see what the page makes of one.
@@ -63,6 +68,16 @@ class Game:
 
     def key(self, time, is_down, key=" "):
         self.send("Key", time, type="keyDown" if is_down else "keyUp", key=key)
+
+    def work(self, hand, time, is_down):
+        if hand == "mouse":
+            kind = "mousePressed" if is_down else "mouseReleased"
+            self.send("Mouse", time, type=kind, button="left", clickCount=1, **self.switch)
+        elif hand == "finger":
+            kind, points = ("touchStart", [self.switch]) if is_down else ("touchEnd", [])
+            self.send("Touch", time, type=kind, touchPoints=points)
+        else:
+            self.key(time, is_down, key=hand)
 
     def run_until(self, time):
         times = []
@@ -102,6 +117,45 @@ class Timing(unittest.TestCase):
                     sides = game.sides()
                     game.key(3400, False)
                     self.assertEqual(sides, [side])
+
+    def test_each_car_goes_the_way_that_was_selected_unless_a_frame_showed_it_first(self):
+        places = [None, "#switch", ".hint", "header button", ".manifest button"]
+        hands = [(hand, focus) for hand in [" ", "mouse", "finger"] for focus in places]
+        for seed, (hand, focus) in enumerate((hands + [("Enter", "#switch")]) * 3):
+            with self.subTest(seed=seed, hand=hand, focus=focus):
+                self.game.start_over(focus)
+                self.assertEqual(*self.play_with_stalls(hand, random.Random(seed)))
+
+    def play_with_stalls(self, hand, draw):
+        """Works the switch while the page is busy, at the start and as each car is due.
+
+        Returns the sides that the page shows, and those that it should.
+        """
+        game, is_held, expected = self.game, True, []
+        game.stall_until(draw.uniform(0, 200))
+        game.work(hand, 0, is_held)
+        for due in CARS_DUE:
+            before, after = draw.randint(5, 110), draw.randint(5, 110)
+            game.run_until(due - before)
+            game.stall_until(due + after)
+            is_shown_first = draw.random() < 0.2
+            if is_shown_first:
+                game.run_until(due + after)
+
+            is_left = is_held
+            offsets = [offset for offset in range(-before, after) if abs(offset) >= 2]
+            for offset in sorted(draw.sample(offsets, draw.randint(1, 4))):
+                is_held = not is_held
+                game.work(hand, due + offset, is_held)
+                if offset < 0 and not is_shown_first:
+                    is_left = is_held
+            expected.append("left" if is_left else "right")
+
+        game.run_until(5100)
+        sides = game.sides()
+        if is_held:
+            game.work(hand, 5100, False)
+        return sides, expected
 
 
 unittest.main()
