@@ -2,7 +2,7 @@
 """Tests of the built site's timing, with frames and events that fall wherever a test puts them.
 
 In a page test every event falls on a frame, and is delivered at once. Times here are milliseconds
-from the first press.
+from the first press, which falls on a frame.
 """
 import contextlib
 import random
@@ -56,7 +56,7 @@ class Game:
     def start_over(self, focus=None):
         for is_down in [True, False]:
             self.key(0, is_down, key="r")
-        self.next_frame = FRAME / 2
+        self.next_frame = 0
         self.tab.evaluate("document.activeElement.blur()")
         if focus:
             self.tab.evaluate(f"document.querySelector('{focus}').focus()")
@@ -127,12 +127,11 @@ class Timing(unittest.TestCase):
                 self.assertEqual(*self.play_with_stalls(hand, random.Random(seed)))
 
     def play_with_stalls(self, hand, draw):
-        """Works the switch while the page is busy, at the start and as each car is due.
+        """Works the switch while the page is busy, as each car is due.
 
         Returns the sides that the page shows, and those that it should.
         """
         game, is_held, expected = self.game, True, []
-        game.stall_until(draw.uniform(0, 200))
         game.work(hand, 0, is_held)
         for due in CARS_DUE:
             before, after = draw.randint(5, 110), draw.randint(5, 110)

@@ -1,3 +1,4 @@
+import browser
 import icons { Icon }
 import widgets/shortcuts { Command }
 import widgets/toasts
@@ -39,12 +40,32 @@ fn open(panel: OpenPanel) {
   @open_panel = panel
 }
 
+// When nothing has the focus, <main> is sent a copy of each key's event, which has lost its time.
+// So the switch's keys are heard at the window, and those copies are passed over.
+fn listen_for_switch_keys() {
+  window.on_keydown(event => if not is_copy(event) { switch_key_down(event) }, capture: true)
+  window.on_keyup(event => if not is_copy(event) { controls.lift_key(timed(event)) }, capture: true)
+}
+
+fn is_copy(event: KeyboardEvent) -> Bool {
+  not event.is_trusted and event.target_element?.tag_name == "MAIN"
+}
+
 // During play, Space is the switch whichever button has the focus. Enter still presses that button.
-fn is_switch_key(event: KeyEvent) -> Bool { event.key == " " and not game.current.is_over() }
+fn switch_key_down(event: KeyboardEvent) {
+  if event.key != " " or @open_panel is not none or game.current.is_over() { return }
+  event.prevent_default()
+  controls.press_key(timed(event))
+}
+
+// In Chromium, a page test fakes the page's clock but not its events', which can get ahead of it.
+fn timed(event: KeyboardEvent) -> KeyEvent {
+  time_stamp = min(event.time_stamp, window.performance.now())
+  KeyEvent { key: event.key, repeat: event.repeat, time_stamp }
+}
 
 fn key_down(event: KeyEvent) {
   controls.ignore_repeat(event)
-  if is_switch_key(event) { return controls.press_key(event) }
   shortcut = @listener.press(event, commands) else return
   if event.repeat { return }
   match shortcut {
@@ -56,8 +77,8 @@ fn key_down(event: KeyEvent) {
 
 view Page() {
   <main
+    on.mount={listen_for_switch_keys()}
     on.keydown={key_down(event)}
-    on.keyup={controls.lift_key(event)}
     on.pointerup={controls.lift(event)}
     on.pointercancel={controls.lift(event)}
   >

@@ -30,7 +30,6 @@ pub fn lift(event: PointerEvent) {
 pub fn press_key(event: KeyEvent) {
   claim if not event.repeat { game.hold(_, event.time_stamp) called }
 
-  event.prevent_default()
   if not event.repeat { game.hold(:keyboard(event.key), event.time_stamp) }
 }
 
@@ -58,7 +57,7 @@ pub view SwitchButton() {
     on.mousedown={press(event)}
     on.mouseup={if event.button == 0 { lift(event) }}
     on.contextmenu.prevent={}
-    on.keydown.enter={press_key(event)}
+    on.keydown.enter.prevent={press_key(event)}
   >
     <strong>
       if game.is_rolling {
