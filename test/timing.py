@@ -12,8 +12,6 @@ import unittest
 sys.dont_write_bytecode = True
 from chromium import open_tab
 
-FRAME = 1000 / 60
-
 # The last car is left out, since the row of tiles stops showing the sides once it has passed.
 CARS_DUE = [3280, 4100, 4920]
 
@@ -53,10 +51,10 @@ class Game:
         tab.call("Input.dispatchKeyEvent", type="keyUp", key="Shift", timestamp=sent / 1000)
         self.first_press = sent + FIRST_PRESS - tab.evaluate("firstStamp")
 
-    def start_over(self, focus=None):
+    def start_over(self, focus=None, frame=1000 / 60):
         for is_down in [True, False]:
             self.key(0, is_down, key="r")
-        self.next_frame = 0
+        self.next_frame, self.frame = 0, frame
         self.tab.evaluate("document.activeElement.blur()")
         if focus:
             self.tab.evaluate(f"document.querySelector('{focus}').focus()")
@@ -83,7 +81,7 @@ class Game:
         times = []
         while self.next_frame <= time:
             times.append(FIRST_PRESS + self.next_frame)
-            self.next_frame += FRAME
+            self.next_frame += self.frame
         self.tab.evaluate(f"runFrames({times})")
 
     def stall_until(self, time):
@@ -117,6 +115,33 @@ class Timing(unittest.TestCase):
                     sides = game.sides()
                     game.key(3400, False)
                     self.assertEqual(sides, [side])
+
+    def expect_first_car_on_time(self):
+        self.game.run_until(CARS_DUE[0] - 1)
+        self.assertEqual(self.game.sides(), [])
+        self.game.run_until(CARS_DUE[0] + self.game.frame)
+        self.assertEqual(self.game.sides(), ["right"])
+
+    def test_the_train_keeps_to_the_clock_when_frames_fall_between_milliseconds(self):
+        for rate in [30, 60, 75, 144]:
+            with self.subTest(rate=rate):
+                self.game.start_over(frame=1000 / rate)
+                self.game.key(0, True)
+                self.game.key(0, False)
+                self.expect_first_car_on_time()
+
+    def test_late_presses_and_releases_dont_hurry_the_train(self):
+        game = self.game
+        for focus in [None, "#switch"]:
+            with self.subTest(focus=focus):
+                game.start_over(focus)
+                game.key(0, True)
+                game.key(0, False)
+                for index in range(20):
+                    made = 200 + 125 * index
+                    game.run_until(made + 100)
+                    game.key(made, index % 2 == 0)
+                self.expect_first_car_on_time()
 
     def test_each_car_goes_the_way_that_was_selected_unless_a_frame_showed_it_first(self):
         places = [None, "#switch", ".hint", "header button", ".manifest button"]

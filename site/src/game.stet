@@ -83,6 +83,11 @@ pub fn show_hint(is_shown: Bool) {
 }
 
 fn roll_until(time: F64) {
+  // However late an event is, the clock isn't set back, so no stretch of time is rolled twice.
+  claim if old @rolled_until is some(before) and time <= before {
+    @rolled_until == before and identical(@current, old @current)
+  }
+
   from = @rolled_until else return
   if time <= from { return }
   @rolled_until = time
