@@ -1,15 +1,10 @@
 // Whole games on the page, against a plain model that uses none of the rules' code.
 import test_tabs { BrowserTab, css, wait }
-import ./helpers { is_held, open_game, thread }
+import ./helpers { open_game, set_switch, thread }
 
 with test_tabs
 
 const milliseconds_between_cars = [820, 660, 540, 450, 400, 370, 350, 335, 325, 320]
-
-fn set_switch(tab: BrowserTab, is_left: Bool) {
-  if is_left == is_held(tab) { return }
-  if is_left { tab.key_down("space") } else { tab.key_up("space") }
-}
 
 // Plays a whole lap by the clock. The switch is set the wrong way for each car, except for 2 ms on
 // either side of the moment that it's due.

@@ -14,6 +14,11 @@ pub fn score(tab: BrowserTab) -> List<Text> { tab.texts(css(".patch dd")) }
 pub fn coach(tab: BrowserTab) -> Text { tab.texts(css(".coach")).join("") }
 pub fn is_held(tab: BrowserTab) -> Bool { tab.attribute(css("#switch"), "aria-pressed") == "true" }
 
+pub fn set_switch(tab: BrowserTab, is_left: Bool) {
+  if is_left == is_held(tab) { return }
+  if is_left { tab.key_down("space") } else { tab.key_up("space") }
+}
+
 pub fn middle(box: BoundingBox) -> (F64, F64) {
   (box.x + box.width / 2.0, box.y + box.height / 2.0)
 }

@@ -1,8 +1,10 @@
 // What a pause costs.
 import test_tabs { BrowserTab, css, wait }
-import ./helpers { coach, open_game, play_lap, score }
+import ./helpers { coach, open_game, play_lap, score, set_switch }
 
 with test_tabs
+
+const free_advice = "Paused. Take your time to plan."
 
 const costly_advice =
   "Paused while the train is crossing, so this run isn't saved and earns no stars."
@@ -60,4 +62,59 @@ test "the verdict gives both reasons for a run with a hint and a pause" {
   expect tab.is_visible(
     "You had a hint, and paused while the train was crossing. Sort it without either to earn stars."
   )
+}
+
+// Sorts 3 5 1 4 2 in two laps by the clock, with a pause at each of these times. Returns the advice
+// that each pause gave.
+fn make_par_with_pauses(tab: BrowserTab, pauses: [Int], means: Means) -> List<Text> {
+  // These hold for 5, 1 and 2, and then for 1, 2, 3 and 4.
+  throws = [3700, 5300, 6100, 7000, 15_100, 18_000]
+  tab.set_frame_rate(5)
+  tab.press("space")
+  var now = 0, advice = List<Text>()
+  for time in (throws.list() + pauses).sorted() {
+    wait(1ms * (time - now))
+    now = time
+    if pauses.has(time) {
+      set_switch(tab, false)
+      pause(tab, means)
+      advice.push(coach(tab))
+      tab.click("Resume")
+      wait(700ms)
+    }
+
+    set_switch(tab, throws.count(it => it <= time) % 2 == 1)
+  }
+
+  wait(6s)
+  expect tab.is_visible("Right on par!")
+  advice
+}
+
+test "pauses before the first car, between laps and on the way home are free" {
+  tab = open_game("/?train=3-5-1-4-2")
+  advice = make_par_with_pauses(tab, [3279, 6561, 14_000, 19_000], :key)
+  expect advice == List<Text>.filled(4, free_advice)
+  expect tab.name_of(css(".award .stars")) == "3 of 3 stars"
+  expect tab.stored(:local, "logbook") == `{"fewest_laps":{"3-5-1-4-2":2}}`
+}
+
+test "by any means and in any lap, a pause costs just from the first car until the last" {
+  set_time_limit(120s)
+  (first, last) = each((3280, 6560), (14_800, 17_440))
+  (time, means) = (each(first - 1, first, last - 1, last), each(Means.all))
+  tab = open_game("/?train=3-5-1-4-2")
+  tab.store(:local, "logbook", `{"fewest_laps":{"3-5-1-4-2":3}}`)
+
+  // A later pause is free either way, and doesn't undo an earlier one's cost.
+  advice = make_par_with_pauses(tab, [time, 19_000], means)
+  if first <= time < last {
+    expect tab.stored(:local, "logbook") == `{"fewest_laps":{"3-5-1-4-2":3}}`
+    expect advice == [costly_advice, free_advice]
+    expect tab.is_visible(costly_verdict) and tab.count(css(".award")) == 0
+  } else {
+    expect tab.stored(:local, "logbook") == `{"fewest_laps":{"3-5-1-4-2":2}}`
+    expect advice == [free_advice, free_advice]
+    expect tab.name_of(css(".award .stars")) == "3 of 3 stars"
+  }
 }
