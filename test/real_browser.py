@@ -78,6 +78,15 @@ class RealBrowser(unittest.TestCase):
             self.assertEqual(switch_says(tab), "Press to go on")
             self.assertEqual(tab.evaluate("document.querySelector('#switch').ariaPressed"), "false")
 
+    def test_losing_the_focus_while_the_train_is_crossing_costs_the_stars(self):
+        with open_tab() as tab:
+            tab.visit(LONG_TRAIN)
+            tab.call("Input.dispatchKeyEvent", type="keyDown", key=" ", code="Space")
+            tab.wait_until("document.querySelector('.tag')")
+            tab.evaluate("document.body.append(document.createElement('iframe')); frames[0].focus()")
+            self.assertEqual(switch_says(tab), "Press to go on")
+            self.assertIn("earns no stars", tab.evaluate("document.querySelector('.coach').textContent"))
+
     def test_only_the_front_wheels_are_white(self):
         with open_tab() as tab:
             tab.visit(LONG_TRAIN)

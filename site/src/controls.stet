@@ -82,7 +82,7 @@ pub view RunButtons() {
         if @is_paused { "Resume" } else { "Pause" }
       </span>
     </Button>
-    <Button disabled={not (game.has_started or game.has_used_hint)} on.press={game.start_over()}>
+    <Button disabled={not (game.has_started or game.current.had_hint)} on.press={game.start_over()}>
       <Icon name={icons.rotate_ccw}/><span class="label">"Start over"</span>
     </Button>
   </div>

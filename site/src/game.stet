@@ -16,7 +16,6 @@ pub var current = Run(timetable.services[0].train)
 pub var is_rolling = false
 var hands: List<Hand> = []
 pub var shows_hint = false
-pub var has_used_hint = false
 
 // The moment, on the frames' clock, up to which the train has been rolled.
 var rolled_until: F64? = none
@@ -24,6 +23,9 @@ var rolled_until: F64? = none
 pub live selected = if @hands.is_empty() { Side.right } else { Side.left }
 pub live is_held_by_finger = @hands.any(hand => hand is :finger(_))
 pub live has_started = @current.lap.elapsed > 0 or not @current.laps.is_empty()
+
+// Whatever stops the train while it's crossing counts as a pause.
+tested claim @is_rolling or not @current.is_crossing() or @current.paused_while_crossing
 
 // An event can come between two frames, so the train is first brought up to the event's own time.
 pub fn hold(hand: Hand, time: F64) {
@@ -57,6 +59,7 @@ pub fn toggle_pause() {
 }
 
 fn pause() {
+  @current.note_pause()
   @is_rolling = false
   @rolled_until = none
 }
@@ -73,13 +76,12 @@ pub fn load(start: Train) {
   pause()
   @current = Run(start)
   @shows_hint = false
-  @has_used_hint = false
 }
 
 pub fn show_hint(is_shown: Bool) {
   if @current.is_coming_home() { return }
   @shows_hint = is_shown
-  if is_shown { @has_used_hint = true }
+  if is_shown { @current.note_hint() }
 }
 
 fn roll_until(time: F64) {
@@ -102,7 +104,7 @@ fn after_car_passes(car: Int) {
   if @current.lap.is_unzipped() { sound.play_train(@current.order.cars) }
 
   // The score is saved as the last car passes, in case the player doesn't wait for the braid.
-  if @current.order.is_sorted() and not @has_used_hint { saved.enter_score(@current) }
+  if @current.order.is_sorted() and @current.is_unaided() { saved.enter_score(@current) }
 }
 
 task roll {

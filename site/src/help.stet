@@ -27,7 +27,12 @@ pub view Help(children: view(), on.close) {
         <li>
           "The left string leaves first and the right follows. Then they come round again, faster, for up to {max_laps} laps."
         </li>
-        <li>"Click or tap a numbered tile to chalk that car as a reminder. Pause at any time."</li>
+        <li>"Click or tap a numbered tile to chalk that car as a reminder."</li>
+        <li>
+          "Pause freely before a lap's first car takes its branch, or after its last has. In between, the train is "
+          <b>"crossing"</b>
+          ". If you pause then, open a dialog or leave the window, the run goes on, but isn't saved and earns no stars."
+        </li>
         <li>"The hint chalks a best lap for you, but that run earns no stars."</li>
       </ul>
       <details>

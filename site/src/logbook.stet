@@ -13,7 +13,8 @@ pub fn Logbook.best(self, start: Train) -> LapNumber? { @fewest_laps.get(code(st
 
 // This takes the whole run, so that a caller can't pair a score with the wrong train.
 pub fn Logbook.enter(edit self, run: Run) {
-  claim if is_in_order(after_laps(run.start.cars, run.laps)) and run.laps.size > 0 {
+  spec is_sorted = is_in_order(after_laps(run.start.cars, run.laps)) and run.laps.size > 0
+  claim if is_sorted and not run.had_hint and not run.paused_while_crossing {
     @best(run.start) == min(run.laps.size, (old self).best(run.start) else run.laps.size)
   } else {
     identical(self, old self)
@@ -27,7 +28,7 @@ pub fn Logbook.enter(edit self, run: Run) {
     @fewest_laps.get(name) is some(now) and now <= earlier
   }
 
-  if not run.order.is_sorted() { return }
+  if not (run.order.is_sorted() and run.is_unaided()) { return }
   laps = LapNumber.of(run.laps.size) else return  // A train that came sorted has run no laps.
   prove every other: Train { other == run.start or code(other) != code(run.start) } by {
     timetable.codes_differ(other, run.start)

@@ -19,7 +19,7 @@ h2 { margin: 0; font-size: 2.3rem; line-height: 1.1; outline: none; }
 }
 
 .award { font-size: 2.6rem; line-height: 1; }
-.hinted { margin: 0; color: var(--faded); }
+.aided { margin: 0; color: var(--faded); }
 .summary { margin: 0; font-size: 1.1rem; }
 .choices { display: grid; gap: 0.5rem; margin-top: 0.6rem; }
 .choices > * { min-height: 2.5rem; font-size: 1rem; }

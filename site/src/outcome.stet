@@ -17,15 +17,15 @@ table Version | label: Str {
 pub view Outcome() {
   var shown = Version.yours
   live start = game.current.start
-  live made_par = game.current.laps_over_par() == 0 and not game.has_used_hint
+  live made_par = game.current.laps_over_par() == 0 and game.current.is_unaided()
 
   <div class="outcome">
     <section class="verdict">
       <p class="service">{dispatcher.service.name}</p>
       // The focus goes here, since a button could be pressed by a Space meant for the switch.
       <h2 tabindex="-1" autofocus>{wording.verdict(game.current)}</h2>
-      if game.has_used_hint {
-        <p class="hinted">"You had a hint. Sort it without one to earn stars."</p>
+      if wording.why_no_stars(game.current) is some(reason) {
+        <p class="aided">{reason}</p>
       } else {
         <div class="award"><Stars count={stars_for(game.current.laps_over_par())}/></div>
       }

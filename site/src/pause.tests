@@ -55,6 +55,13 @@ test "a run that's paused while the train is crossing earns nothing, but the nex
   expect tab.name_of(css(".award .stars")) == "3 of 3 stars"
 }
 
+test "the help says what a pause costs" {
+  tab = open_game("/")
+  tab.click("How to play")
+  expect tab.has_text(css(".help"), "the train is crossing. If you pause then")
+  expect tab.has_text(css(".help"), "isn't saved and earns no stars")
+}
+
 test "the verdict gives both reasons for a run with a hint and a pause" {
   tab = open_game("/?train=3-1-4-2")
   tab.click("Hint")

@@ -47,7 +47,7 @@ pub view Play() {
       } else if game.is_rolling {
         {wording.progress(game.current)}
       } else {
-        "Paused. Take your time to plan."
+        {wording.paused(game.current)}
       }
     </p>
     <Manifest/>

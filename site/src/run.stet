@@ -9,6 +9,9 @@ pub type Run {
   pub readonly laps: Plan = [],
   pub readonly order: Train,
   pub readonly lap: Lap,
+  // Either of these keeps the run from being saved or earning stars.
+  pub readonly had_hint: Bool = false,
+  pub readonly paused_while_crossing: Bool = false,
 }
   claim @order.cars == after_laps(@start.cars, @laps)
   // However long it goes on, no car is lost or duplicated.
@@ -27,12 +30,14 @@ pub type Run {
 
 pub fn Run.new(start: Train) -> Run {
   claim result.start == start and result.laps.is_empty() and result.lap.elapsed == 0
+  claim not result.had_hint and not result.paused_while_crossing
 
   Run { start, order: start, lap: Lap(1, start) }
 }
 
 pub fn Run.roll(edit self, step: Step, selected: Side) {
   claim @start == old @start
+  claim @had_hint == old @had_hint and @paused_while_crossing == old @paused_while_crossing
 
   // What has been done is never rewritten.
   claim @laps[..old @laps.size] == old @laps
@@ -75,6 +80,28 @@ pub fn Run.roll(edit self, step: Step, selected: Side) {
   if overrun >= 0 and not was_coming_home {
     @lap = Lap(@lap.number + 1, @order, elapsed: min(overrun, step))
   }
+}
+
+pub fn Run.note_hint(edit self) {
+  claim identical(self, Run { ..old self, had_hint: true })
+
+  @had_hint = true
+}
+
+pub fn Run.note_pause(edit self) {
+  claim @paused_while_crossing == (old @paused_while_crossing or @is_crossing())
+  claim identical(self, Run { ..old self, paused_while_crossing: @paused_while_crossing })
+
+  if @is_crossing() { @paused_while_crossing = true }
+}
+
+pub fn Run.is_unaided(self) -> Bool { not @had_hint and not @paused_while_crossing }
+
+// The lap's first car has taken its branch, and its last hasn't.
+pub fn Run.is_crossing(self) -> Bool {
+  claim result == (arrival(@lap.number, 0) <= @lap.elapsed < @lap.last_arrival())
+
+  @lap.passed > 0 and not @lap.is_unzipped()
 }
 
 // No car has reached the switch yet.

@@ -22,6 +22,23 @@ pub fn progress(run: Run) -> Text {
   "Par has slipped away. This order needs {needed}."
 }
 
+pub fn paused(run: Run) -> Text {
+  if not run.is_crossing() { return "Paused. Take your time to plan." }
+  "Paused while the train is crossing, so this run isn't saved and earns no stars."
+}
+
+// The verdict shows this in place of the stars.
+pub fn why_no_stars(run: Run) -> Text? {
+  claim (result is none) == (not run.had_hint and not run.paused_while_crossing)
+
+  match (run.had_hint, run.paused_while_crossing) {
+    (false, false) => none
+    (true, false) => "You had a hint. Sort it without one to earn stars."
+    (false, true) => "You paused while the train was crossing. Sort it without that to earn stars."
+    (true, true) => "You had a hint, and paused while the train was crossing. Sort it without either to earn stars."
+  }
+}
+
 pub fn verdict(run: Run) -> Text {
   over = run.laps_over_par() else return "The zipper stuck"
   if over == 0 { "Right on par!" } else { "{over} over par" }
