@@ -1,16 +1,11 @@
 import test_tabs { BrowserTab, css, wait }
 import time
-import ./helpers { is_held, open_game, play_lap, score }
+import ./helpers { is_held, open_game, pick, play_lap, score }
 
 with test_tabs
 
 fn cars(tab: BrowserTab) -> Text { tab.texts(css(".wagon")).join("-") }
 fn name(tab: BrowserTab) -> Text { tab.texts(css(".patch h2")).join("") }
-
-fn pick(tab: BrowserTab, title: Str) {
-  tab.click("Trains")
-  tab.click(css(".departure", showing: title))
-}
 
 test "a train that's picked is in the address, and Back returns to the one before" {
   tab = open_game("/")

@@ -19,6 +19,11 @@ pub fn set_switch(tab: BrowserTab, is_left: Bool) {
   if is_left { tab.key_down("space") } else { tab.key_up("space") }
 }
 
+pub fn pick(tab: BrowserTab, title: Str) {
+  tab.click("Trains")
+  tab.click(css(".departure", showing: title))
+}
+
 pub fn middle(box: BoundingBox) -> (F64, F64) {
   (box.x + box.width / 2.0, box.y + box.height / 2.0)
 }

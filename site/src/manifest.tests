@@ -1,5 +1,5 @@
 import test_tabs { BrowserTab, css, wait }
-import ./helpers { coach, is_held, open_game, play_lap }
+import ./helpers { coach, is_held, open_game, pick, play_lap }
 
 with test_tabs
 
@@ -63,6 +63,25 @@ test "the hint chalks a best plan, and gives the player's own marks back" {
   expect tab.texts(css(".preview b")) == ["1 2 3 4"]
   tab.press("h")
   expect chalked(tab) == ["4"]
+}
+
+test "chalk that's changed after a hint is gone by the next try" {
+  tab = open_game("/?train=3-1-4-2")
+  tab.click("Chalk car 4")
+  tab.press("h")
+  tab.click("Chalk car 3")
+  expect chalked(tab) == ["3", "1", "2"]
+  if each(true, false) {
+    tab.press("r")
+  } else {
+    pick(tab, "Double Seam")
+    pick(tab, "First Stitch")
+  }
+
+  expect chalked(tab) == ["4"]
+  tab.click("Chalk car 2")
+  tab.press("r")
+  expect chalked(tab) == ["4", "2"]
 }
 
 test "a car can be chalked while a finger holds the switch, and the train rolls on" {
