@@ -141,3 +141,73 @@ test "however a run goes, its chalk shows for just as long as there's a car to s
 
   expect tab.texts(css(".preview b")) == []
 }
+
+type Tile = Int where 1 <= it <= 4
+type Move = tap(Tile) | hint | run_a_lap | start_over | pick_first | pick_other | go_back
+type Moves = List<Move> where it.size <= 12
+
+// Swaps the first two cars, and stops soon after the last has passed.
+fn run_first_lap(tab: BrowserTab) {
+  tab.press("space")
+  wait(3700ms)
+  tab.key_down("space")
+  wait(800ms)
+  tab.key_up("space")
+  wait(2500ms)
+}
+
+test "every run begins with the chalk as it stood before any hint" (moves: Moves) {
+  set_time_limit(120s)
+  tab = open_game("/?train=3-1-4-2")
+  tab.set_frame_rate(4)
+
+  // The model has the chalk for each order of the cars, and a copy from before the run's first
+  // hint.
+  var model = Map<List<Text>, List<Text>>(), before_hint: Map<List<Text>, List<Text>>? = none
+  var has_run = false, picked = ["First Stitch"].list()
+
+  // Each drawn game starts with a tap and a hint, and ends by looking at both laps of a new run.
+  for move in [Move.tap(4), Move.hint].list() + moves + [Move.pick_first, Move.run_a_lap] {
+    var is_new_run = false
+    match move {
+      :tap(car) => {
+        (tiles, marked) = (tab.texts(css(".car")), chalked(tab))
+        model[tiles] = tiles.filter(tile => marked.has(tile) != (tile == "{car}"))
+        tab.click("Chalk car {car}")
+      }
+      :hint => {
+        if before_hint is none { before_hint = model }
+        tab.press("h")
+      }
+      :run_a_lap => {
+        if not has_run { run_first_lap(tab) }
+        has_run = true
+      }
+      :start_over => {
+        tab.press("r")
+        is_new_run = true
+      }
+      :pick_first | :pick_other => {
+        title = if move == :pick_first { "First Stitch" } else { "Double Seam" }
+        pick(tab, title)
+        if picked.last() != title { picked.push(title) }
+        is_new_run = true
+      }
+      :go_back => {
+        if picked.size == 1 { continue }
+        _ = picked.pop()
+        tab.back()
+        is_new_run = true
+      }
+    }
+
+    if is_new_run {
+      if before_hint.take() is some(kept) { model = kept }
+      has_run = false
+    }
+
+    if tab.attribute("Hint", "aria-pressed") == "false" {
+      expect chalked(tab) == (model.get(tab.texts(css(".car"))) else [])
+    }
+  }
+}
