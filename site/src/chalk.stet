@@ -6,17 +6,27 @@ import ./train { Train }
 // Marks belong to an order of the cars, so they're still there on a second try.
 var marks_by_order = Map<Train, List<Int>>()
 
+// After a hint, changes go here instead, and last only for the run.
+var hinted_marks_by_order = Map<Train, List<Int>>()
+
 pub live marks: List<Int> = if game.current.is_coming_home() {
   []
 } else if game.shows_hint {
   game.current.hint()
 } else {
-  @marks_by_order.get(game.current.order) else []
+  @hinted_marks_by_order.get(game.current.order) else @marks_by_order.get(game.current.order) else []
 }
 
-// Changing one of the hint's marks makes the rest of them the player's own.
+// Changing one of the hint's marks makes the rest of them the player's own, for this run.
 pub fn toggle(car: Int) {
   changed = if @marks.has(car) { @marks.filter(other => other != car) } else { @marks + [car] }
-  @marks_by_order[game.current.order] = changed
+  if game.current.had_hint {
+    @hinted_marks_by_order[game.current.order] = changed
+  } else {
+    @marks_by_order[game.current.order] = changed
+  }
+
   game.show_hint(false)
 }
+
+pub fn rub_out_hinted_marks() { @hinted_marks_by_order.clear() }

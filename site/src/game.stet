@@ -1,4 +1,5 @@
 // The game that's being played: the run, the hands on the switch, and the clock that drives them.
+import ./chalk
 import ./lap { Side, longest_step }
 import ./run { Run }
 import ./saved
@@ -76,6 +77,7 @@ pub fn load(start: Train) {
   pause()
   @current = Run(start)
   @shows_hint = false
+  chalk.rub_out_hinted_marks()
 }
 
 pub fn show_hint(is_shown: Bool) {
