@@ -22,6 +22,22 @@ pub fn progress(run: Run) -> Text {
   "Par has slipped away. This order needs {needed}."
 }
 
+// The fewest laps that the run can take, if the `planned` ones go left of the cars still to come.
+spec fn finish_with(run: Run, planned: [Int]) -> Int {
+  run.laps.size + 1 + par(run.forecast(planned))
+}
+
+// "Still on par" means that there's a way to make it, and "slipped away" that there's none.
+pub proof fn progress_is_true(run: Run, planned: List<Int>) {
+  claim if progress(run).starts_with("Still on par") {
+    finish_with(run, run.hint()) <= par(run.start)
+  }
+
+  claim if progress(run).starts_with("Par has slipped away") {
+    finish_with(run, planned) > par(run.start)
+  }
+}
+
 pub fn paused(run: Run) -> Text {
   if not run.is_crossing() { return "Paused. Take your time to plan." }
   "Paused while the train is crossing, so this run isn't saved and earns no stars."

@@ -1,5 +1,6 @@
 import test_tabs { wait }
 import ./helpers { coach, open_game, play_lap }
+import ./train { any_train }
 
 test "the advice says that par has slipped away as soon as it has, even in the first lap"
     with test_tabs {
@@ -30,4 +31,51 @@ test "in a later lap, the first car can keep par or lose it" with test_tabs {
     } else {
       "Still on par. This order needs 2 more laps."
     }
+}
+
+// Tries every way of sending the cars that are still to come, and knows nothing of the hint.
+fn search_for_best_finish(run: Run) -> Int {
+  cars = run.order.cars
+  var best = 100
+  for choice in 0..(1 << cars.size) {
+    planned = cars.filter(car => ((choice >> (car - 1)) & 1) == 1)
+    best = min(best, run.laps.size + 1 + par(run.forecast(planned)))
+  }
+
+  best
+}
+
+type ShortLength = Int where 2 <= it <= 7
+
+test "after each car, the advice agrees with a search" (
+  length: ShortLength,
+  seed: u32,
+  slips: List<u8>,
+) {
+  var run = Run(any_train(length, seed)), sent = 0, had_par_at_last_join = true
+  if run.order.is_sorted() { return }
+  loop {
+    // The player follows the hint, except for the cars at which they slip.
+    car = run.order.cars[sent % length]
+    goes_left = run.hint().has(car) != slips.any(slip => slip % 32 == sent)
+    while (run.lap.number - 1) * length + run.lap.passed <= sent {
+      run.roll(250, if goes_left { :left } else { :right })
+    }
+
+    sent += 1
+    if run.is_coming_home() { return }
+    has_par = search_for_best_finish(run) == par(run.start)
+    if sent % length == 0 { had_par_at_last_join = has_par }
+    advice = progress(run)
+    if has_par {
+      expect advice.starts_with(
+        if sent < length { "Each car takes" } else { "Still on par. This order needs" }
+      )
+    } else if had_par_at_last_join {
+      expect advice == "Par has slipped away."
+    } else {
+      expect advice.starts_with("Par has slipped away. This order needs")
+        or advice.ends_with("the shift ends sooner.")
+    }
+  }
 }
