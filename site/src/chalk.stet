@@ -14,7 +14,9 @@ pub live marks: List<Int> = if game.current.is_coming_home() {
 } else if game.shows_hint {
   game.current.hint()
 } else {
-  @hinted_marks_by_order.get(game.current.order) else @marks_by_order.get(game.current.order) else []
+  @hinted_marks_by_order.get(game.current.order)
+    else @marks_by_order.get(game.current.order)
+    else []
 }
 
 // Changing one of the hint's marks makes the rest of them the player's own, for this run.

@@ -38,6 +38,12 @@ pub proof fn a_lap_saves_at_most_one(before: Train, lefts: [Int]) {
   lap_at_best_halves_chains(before.cars, lefts, before.cars.size)
 }
 
+pub proof fn laps_save_at_most_one_each(start: Train, laps: [List<Int>]) {
+  claim laps_needed(after_laps(start.cars, laps)) >= par(start) - laps.size
+
+  each_lap_saves_at_most_one(start.cars, laps)
+}
+
 // Par can always be made.
 pub fn best_plan(start: Train) -> Plan {
   claim result.size == par(start)

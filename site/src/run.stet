@@ -141,6 +141,11 @@ pub fn Run.laps_over_par(self) -> Int? {
 // The total that perfect play would make, after the laps that are done.
 pub fn Run.best_finish(self) -> Int { @laps.size + par(@order) }
 
+// The laps that are done left par in reach, but even the hint can't make it from here.
+pub fn Run.is_losing_par(self) -> Bool {
+  @best_finish() == par(@start) and @laps.size + 1 + par(@forecast(@hint())) > par(@start)
+}
+
 // The branch taken by the car at this place in `order`. Between laps, they're all still to come.
 pub fn Run.side_at(self, place: Int) -> Side? {
   if @lap.is_unzipped() { none } else { @lap.side_at(place) }
@@ -185,4 +190,12 @@ pub proof fn nothing_beats_the_hint(run: Run, other: List<Int>) {
 
   (hinted, rival) = (run.lefts_with(run.hint()), run.lefts_with(other))
   par.following_chains_is_best(run.order, run.gone(), hinted, rival)
+}
+
+// However this lap is finished, it wins back none of the laps that have been lost.
+pub proof fn nothing_beats_best_finish(run: Run, planned: List<Int>) {
+  claim par(run.start) <= run.best_finish() <= run.laps.size + 1 + par(run.forecast(planned))
+
+  par.laps_save_at_most_one_each(run.start, run.laps)
+  par.a_lap_saves_at_most_one(run.order, run.lefts_with(planned))
 }

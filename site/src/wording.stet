@@ -1,7 +1,7 @@
 // What the page says about a run.
 import ./lap { max_laps }
 import ./par { par }
-import ./run { Run }
+import ./run { Run, nothing_beats_best_finish, nothing_beats_the_hint }
 import ./weave { Strand }
 
 pub fn laps(count: Int) -> Text { count.with_noun("lap", "laps") }
@@ -9,6 +9,7 @@ pub fn laps(count: Int) -> Text { count.with_noun("lap", "laps") }
 pub fn progress(run: Run) -> Text {
   if run.order.is_sorted() { return "All in order. Zipping up!" }
   if run.is_coming_home() { return "That was the last of your {max_laps} laps." }
+  if run.is_losing_par() { return "Par has slipped away." }
   if run.laps.is_empty() {
     return "Each car takes its branch as its front wheels reach the switch."
   }
@@ -33,9 +34,10 @@ pub proof fn progress_is_true(run: Run, planned: List<Int>) {
     finish_with(run, run.hint()) <= par(run.start)
   }
 
-  claim if progress(run).starts_with("Par has slipped away") {
-    finish_with(run, planned) > par(run.start)
-  }
+  claim if progress(run).starts_with("Par") { finish_with(run, planned) > par(run.start) }
+
+  nothing_beats_the_hint(run, planned)
+  nothing_beats_best_finish(run, planned)
 }
 
 pub fn paused(run: Run) -> Text {
