@@ -1,4 +1,4 @@
-import test_tabs { BrowserTab, css, wait }
+import test_tabs { BrowserTab, css, role, wait }
 import ./helpers { coach, is_held, open_game, pick, play_lap }
 
 with test_tabs
@@ -140,6 +140,19 @@ test "however a run goes, its chalk shows for just as long as there's a car to s
   }
 
   expect tab.texts(css(".preview b")) == []
+}
+
+test "the hint's tooltip doesn't come up over the switch when Space starts the train" {
+  set_time_limit(120s)
+  (width, height) = each((360, 640), (1280, 800))
+  tab = open_game("/")
+  tab.resize(width, height)
+  tab.set_frame_rate(10)
+  _ = tab.bounding_box("Hint")  // This moves the test to a real browser.
+  tab.click("Hint")
+  tab.press("space")
+  wait(5s)
+  expect not tab.is_visible(role(:tooltip))
 }
 
 type Tile = Int where 1 <= it <= 4
