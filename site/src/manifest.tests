@@ -155,6 +155,32 @@ test "the hint's tooltip doesn't come up over the switch when Space starts the t
   expect not tab.is_visible(role(:tooltip))
 }
 
+test "however it's called up, a tooltip shows only while the train is still" {
+  set_time_limit(120s)
+  (is_by_pointer, is_rolling_first) = (each(true, false), each(true, false))
+  tab = open_game("/")
+  tab.set_frame_rate(10)
+  _ = tab.bounding_box("Hint")  // This moves the test to a real browser.
+  for _ in 0..2 {
+    if is_rolling_first { tab.press("space") }
+    if is_by_pointer {
+      tab.hover(css("h1"))
+      tab.hover("Hint")
+    } else {
+      tab.focus(css("#switch"))
+      tab.press("shift+tab")
+    }
+
+    wait(1s)
+    expect tab.is_visible(role(:tooltip)) != is_rolling_first
+    tab.press("space")
+    wait(1s)
+    expect not tab.is_visible(role(:tooltip))
+    expect tab.attribute("Hint", "aria-describedby") is none
+    tab.press("p")
+  }
+}
+
 type Tile = Int where 1 <= it <= 4
 type Move = tap(Tile) | hint | run_a_lap | start_over | pick_first | pick_other | go_back
 type Moves = List<Move> where it.size <= 12
