@@ -48,9 +48,10 @@ view Preview() {
 }
 
 pub view HintButton() {
+  // There's no tooltip while the train rolls, since it could cover the switch or the cars.
   <Button
     class="hint"
-    data-tip="Chalks a best lap for you, but the run earns no stars"
+    data-tip={if not game.is_rolling { "Chalks a best lap for you, but the run earns no stars" }}
     aria-pressed={game.shows_hint}
     disabled={game.current.is_coming_home()}
     on.press={game.show_hint(not game.shows_hint)}

@@ -161,7 +161,9 @@ test "however it's called up, a tooltip shows only while the train is still" {
   tab = open_game("/")
   tab.set_frame_rate(10)
   _ = tab.bounding_box("Hint")  // This moves the test to a real browser.
-  for _ in 0..2 {
+
+  // The second time, Space comes while the tooltip is still waiting to show.
+  for rest in [1s, 100ms] {
     if is_rolling_first { tab.press("space") }
     if is_by_pointer {
       tab.hover(css("h1"))
@@ -171,8 +173,8 @@ test "however it's called up, a tooltip shows only while the train is still" {
       tab.press("shift+tab")
     }
 
-    wait(1s)
-    expect tab.is_visible(role(:tooltip)) != is_rolling_first
+    wait(rest)
+    if rest == 1s { expect tab.is_visible(role(:tooltip)) != is_rolling_first }
     tab.press("space")
     wait(1s)
     expect not tab.is_visible(role(:tooltip))
