@@ -9,7 +9,9 @@ text { dominant-baseline: central; font-weight: 700; }
 .sheen { stroke: #ffffff60; stroke-width: 2; }
 .bead circle { fill: var(--color); stroke: #0b1426; stroke-width: 2.5; }
 .bead text { fill: var(--ink); font-size: 18px; text-anchor: middle; }
-.dimmed path { opacity: 0.2; }
+.slip rect { fill: #c4271b; stroke: #fff; stroke-width: 2; }
+.slip line { stroke: #fff; stroke-width: 3; stroke-linecap: round; }
+.dimmed path, .dimmed .slip { opacity: 0.2; }
 .dimmed circle { fill: oklch(0.36 0.05 var(--hue)); }
 .dimmed text { fill: var(--faded); }
 

@@ -51,6 +51,7 @@ pub view Braid(start: Train, laps: [List<Int>]) {
             for layer in Layer.all {
               <path class={layer.name} d={curve(strand)} pathLength="1"/>
             }
+            if strand.is_slip { <Cross x={branch_x(strand)} y={branch_depth}/> }
             <Bead car={strand.car} x={strand.from * spacing} y={0}/>
             if index == @rows.size - 1 {
               <Bead car={strand.car} x={strand.to * spacing} y={row_height}/>
@@ -85,9 +86,10 @@ fn shift(side: Side) -> Int {
   if side == :left { -parting } else { parting }
 }
 
+fn branch_x(strand: Strand) -> Int { strand.to * spacing + shift(strand.side) }
+
 fn curve(strand: Strand) -> Text {
-  (top, bottom) = (strand.from * spacing, strand.to * spacing)
-  branch = bottom + shift(strand.side)
+  (top, branch, bottom) = (strand.from * spacing, branch_x(strand), strand.to * spacing)
   "M{top} 0 {bend(top, 0, branch, branch_depth)} {bend(branch, branch_depth, bottom, row_height)}"
 }
 
@@ -119,4 +121,13 @@ view Backing(row: Row, number: Int) {
 
 view Bead(car: Int, x: Int, y: Int) {
   <g class="bead" transform="translate({x} {y})"><circle r="16"/><text>{car}</text></g>
+}
+
+// A slip is marked where its thread is on its branch, since no other thread crosses it there.
+view Cross(x: Int, y: Int) {
+  <g class="slip" transform="translate({x} {y}) rotate(45)">
+    <rect x="-11" y="-11" width="22" height="22" rx="4"/>
+    <line x1="-6" x2="6"/>
+    <line y1="-6" y2="6"/>
+  </g>
 }

@@ -1,5 +1,5 @@
 // Steps that the page tests share. They play as a person does, by watching the picture.
-import test_tabs { BoundingBox, BrowserTab, becomes_true, css, open_blank_tab }
+import test_tabs { BoundingBox, BrowserTab, becomes_true, css, open_blank_tab, wait }
 
 // The sound is off, since it would move a test from the simulated browser to a slower, real one.
 pub fn open_game(address: Str, browser: Str = "tab", zone: Str = "UTC") -> BrowserTab {
@@ -67,5 +67,31 @@ pub fn thread(tab: BrowserTab, car: Int) -> List<Text> {
     (top, branch, bottom) = (numbers[0], numbers[6], numbers[12])
     side = if branch < bottom { "left" } else { "right" }
     "{top / 46 + 1} {side} {bottom / 46 + 1}"
+  })
+}
+
+// Plays these laps one after another, from the press that starts the train.
+pub fn play_laps(tab: BrowserTab, plan: [List<Int>]) {
+  tab.set_frame_rate(10)
+  tab.press("space")
+  for index, lefts in plan {
+    if index > 0 { wait(5600ms) }
+    play_lap(tab, tiles(tab), lefts)
+  }
+}
+
+pub fn play_to_verdict(tab: BrowserTab, plan: [List<Int>]) {
+  play_laps(tab, plan)
+  wait(6s)
+}
+
+pub fn tiles(tab: BrowserTab) -> List<Int> { tab.texts(css(".car")).filter_map(car => car.to_int()) }
+
+pub fn listed_slips(tab: BrowserTab) -> List<Text> { tab.texts(css(".slips :is(li, p)")) }
+
+// For each lap of the braid, the cars whose threads have a cross.
+pub fn marked_slips(tab: BrowserTab) -> List<List<Text>> {
+  List.filled_by(tab.count(css(".lap")), index => {
+    tab.texts(css(".lap:nth-of-type({index + 1}) .slip + .bead")).sorted()
   })
 }

@@ -35,6 +35,10 @@ h2 { margin: 0; font-size: 2.3rem; line-height: 1.1; outline: none; }
   box-shadow: 0 4px 14px #0006;
 }
 
+.slips { margin-top: 0.5rem; font-size: 1rem; text-align: center; }
+.slips :is(p, ol, li) { max-width: none; margin: 0; padding: 0; list-style: none; }
+.slips li { color: #ffa79c; }
+
 @media (max-width: 56rem) {
   .outcome { grid-template-columns: minmax(0, 1fr); }
 

@@ -7,6 +7,7 @@ import ./game
 import ./logbook { stars_for }
 import ./par { best_plan }
 import ./stars { Stars }
+import ./weave
 import ./wording
 
 table Version | label: Str {
@@ -52,10 +53,27 @@ pub view Outcome() {
       </tabs.Tabs>
       <tabs.Panel id="braids">
         match @shown {
-          :yours => <Braid start={@start} laps={game.current.laps}/>
+          :yours => {
+            <Braid start={@start} laps={game.current.laps}/>
+            <Slips/>
+          }
           :best => <Braid start={@start} laps={best_plan(@start)}/>
         }
       </tabs.Panel>
     </section>
   </div>
+}
+
+view Slips() {
+  live lines = wording.slips(weave.rows(game.current.start, game.current.laps))
+
+  <section class="slips" aria-label="Slips">
+    if @lines.is_empty() {
+      <p>"No slips."</p>
+    } else {
+      <ol>
+        for line in @lines { <li>{line}</li> }
+      </ol>
+    }
+  </section>
 }

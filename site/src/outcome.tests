@@ -1,5 +1,7 @@
 import test_tabs { BrowserTab, css, wait }
-import ./helpers { coach, is_held, middle, open_game, play_lap, thread }
+import ./helpers {
+  coach, is_held, listed_slips, marked_slips, middle, open_game, play_lap, play_to_verdict, thread,
+}
 
 with test_tabs
 
@@ -132,4 +134,42 @@ test "with one lap left, the player is told whether that's enough" {
   tab.press("space")
   wait(78s)
   expect coach(tab) == words
+}
+
+test "each slip is marked in its lap, and listed in the order that it happened" {
+  tab = finish_in_three_laps()
+  expect marked_slips(tab) == [["1", "4"], [], []]
+  expect listed_slips(tab)
+    == ["Lap 1: car 1 went right, and cost a lap.", "Lap 1: car 4 went left, and cost a lap."]
+}
+
+test "a hinted run shows its slips too, by lap and then by place in the train" {
+  tab = open_game("/?train=3-1-4-2")
+  tab.click("Hint")
+  play_to_verdict(tab, [[3], [4, 2], [4, 1], [1, 2, 3]])
+  expect marked_slips(tab) == [["3"], ["1", "4"], [], []]
+  expect listed_slips(tab) == [
+    "Lap 1: car 3 went left, and cost a lap.",
+    "Lap 2: car 1 went right, and cost a lap.",
+    "Lap 2: car 4 went left, and cost a lap.",
+  ]
+}
+
+test "a run that differs from the hint, and makes par, has no slips" {
+  tab = open_game("/?train=3-5-1-4-2")
+  play_to_verdict(tab, [[3, 4], [1, 2]])
+  expect tab.name_of(css(".award .stars")) == "3 of 3 stars"
+  expect listed_slips(tab) == ["No slips."] and marked_slips(tab) == [[], []]
+}
+
+test "on the screen, a slip's cross is where its thread meets its branch" {
+  set_time_limit(120s)
+  tab = open_game("/?train=2-1")
+  play_to_verdict(tab, [[2], [1]])
+
+  // Car 2 goes left alone, so its thread is furthest out in the middle of that band.
+  (x, y) = middle(tab.bounding_box(css(".slip")))
+  band = middle(tab.bounding_box(css(".lap:first-of-type .left rect")))
+  yarn = tab.bounding_box(css(".lap:first-of-type [data-car='2'] .yarn"))
+  expect (x - band.0).abs() < 1.0 and (y - band.1).abs() < 1.0 and (x - yarn.x).abs() < 1.0
 }

@@ -1,10 +1,11 @@
 // What the braid shows: where every car went in every lap.
 import ./lap { Side }
 import ./par { after_laps, laps_needed, par }
+import ./slips { costs_a_lap, is_slip }
 import ./train { Train, is_in_order, zipped }
 
 // One car's way through one lap, from a place in the train to another.
-pub data Strand { key car: Int, from: Int, side: Side, to: Int }
+pub data Strand { key car: Int, from: Int, side: Side, to: Int, is_slip: Bool }
 
 // `laps_lost` is how much this lap added to the best score that was still possible.
 pub data Row { strands: List<Strand>, laps_lost: Int }
@@ -28,6 +29,12 @@ pub fn rows(start: Train, laps: [List<Int>]) -> List<Row> {
   claim every row in result { 0 <= row.laps_lost }
   claim if is_in_order(after_laps(start.cars, laps)) {
     result.sum(row => row.laps_lost) == laps.size - par(start)
+  }
+
+  // The slips explain each loss, in any lap that had something to sort.
+  claim every lap in 0..laps.size {
+    is_in_order(after_laps(start.cars, laps[..lap]))
+      or result[lap].strands.count(strand => strand.is_slip) == result[lap].laps_lost
   }
 
   var woven = List<Row>(), before = start
@@ -62,6 +69,7 @@ spec fn traces_lap(found: [Strand], before: [Int], lefts: [Int]) -> Bool {
       and before[place] == strand.car
       and zipped(before, lefts).get(strand.to) == strand.car
       and (strand.side == :left) == lefts.has(strand.car)
+      and strand.is_slip == costs_a_lap(before, lefts, place)
   }
 }
 
@@ -72,7 +80,8 @@ fn strands(before: Train, lefts: [Int]) -> List<Strand> {
   var found = List<Strand>()
   for from, car in before.cars {
     to = after.cars.find(car) else panic("a lap loses no car")
-    found.push(Strand { car, from, side: if lefts.has(car) { :left } else { :right }, to })
+    side = if lefts.has(car) { Side.left } else { Side.right }
+    found.push(Strand { car, from, side, to, is_slip: is_slip(before, lefts, from) })
   }
 
   found

@@ -2,7 +2,7 @@
 import ./lap { max_laps }
 import ./par { par }
 import ./run { Run, nothing_beats_best_finish, nothing_beats_the_hint }
-import ./weave { Strand }
+import ./weave { Row, Strand }
 
 pub fn laps(count: Int) -> Text { count.with_noun("lap", "laps") }
 
@@ -67,6 +67,18 @@ pub fn summary(run: Run) -> Text {
   over = run.laps_over_par() else return "Still jumbled after {taken}. It can be done in {fewest}."
   comparison = if over == 0 { "It can't be done in fewer." } else { "It can be done in {fewest}." }
   "You sorted {run.start.cars.size} cars in {taken}. {comparison}"
+}
+
+// In the order that they happened.
+pub fn slips(woven: [Row]) -> List<Text> {
+  var lines = List<Text>()
+  for index, row in woven {
+    for strand in row.strands.filter(strand => strand.is_slip) {
+      lines.push("Lap {index + 1}: car {strand.car} went {strand.side.name}, and cost a lap.")
+    }
+  }
+
+  lines
 }
 
 pub fn journey(strands: [Strand]) -> Text {
