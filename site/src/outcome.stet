@@ -5,7 +5,7 @@ import ./braid { Braid }
 import ./dispatcher
 import ./game
 import ./logbook { stars_for }
-import ./par { best_plan }
+import ./slips { par_run }
 import ./stars { Stars }
 import ./weave
 import ./wording
@@ -57,7 +57,7 @@ pub view Outcome() {
             <Braid start={@start} laps={game.current.laps}/>
             <Slips/>
           }
-          :best => <Braid start={@start} laps={best_plan(@start)}/>
+          :best => <Braid start={@start} laps={par_run(@start, game.current.laps)}/>
         }
       </tabs.Panel>
     </section>

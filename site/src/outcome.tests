@@ -155,11 +155,32 @@ test "a hinted run shows its slips too, by lap and then by place in the train" {
   ]
 }
 
-test "a run that differs from the hint, and makes par, has no slips" {
+// For each lap of the braid, the cars whose threads swing left.
+fn sent_left(tab: BrowserTab) -> List<List<Int>> {
+  cars = List.filled_by(tab.count(css(".tracer button")), index => index + 1)
+  List.filled_by(
+    tab.count(css(".lap")),
+    lap => cars.filter(car => thread(tab, car)[lap].contains("left")),
+  )
+}
+
+test "a par run keeps the choices before the first slip, and follows the hint from there" {
+  tab = open_game("/?train=3-5-1-4-2")
+  play_to_verdict(tab, [[3, 5], [5, 1, 2], [1, 2, 3, 4]])
+  expect listed_slips(tab) == ["Lap 1: car 5 went left, and cost a lap."]
+  tab.click("A par run")
+  expect sent_left(tab) == [[1, 2, 3, 4], [1, 2]]
+  expect [3, 1, 4, 2, 5].map(car => thread(tab, car)[1].cut(' ').0.to_int()) == [1, 2, 3, 4, 5]
+  expect marked_slips(tab) == [[], []] and listed_slips(tab) == []
+}
+
+test "a run that differs from the hint, and makes par, has no slips and is its own par run" {
   tab = open_game("/?train=3-5-1-4-2")
   play_to_verdict(tab, [[3, 4], [1, 2]])
   expect tab.name_of(css(".award .stars")) == "3 of 3 stars"
   expect listed_slips(tab) == ["No slips."] and marked_slips(tab) == [[], []]
+  tab.click("A par run")
+  expect sent_left(tab) == [[3, 4], [1, 2]]
 }
 
 test "on the screen, a slip's cross is where its thread meets its branch" {

@@ -1,4 +1,5 @@
-import ./train { any_train, train_of }
+import ./run { Run }
+import ./train { Length, any_train, train_of }
 
 fn slipped(before: Train, lefts: [Int]) -> List<Int> {
   var found = List<Int>()
@@ -52,4 +53,47 @@ test "a car is a slip just when a search finds that it cost a lap" (
       - search_for_best_finish(before, lefts, place)
     expect cost == if is_slip(before, lefts, place) { 1 } else { 0 }
   }
+}
+
+fn send_next_car(edit run: Run, goes_left: Bool) {
+  (lap, passed) = (run.laps.size, cars_gone(run))
+  while run.laps.size == lap and cars_gone(run) == passed {
+    run.roll(250, if goes_left { :left } else { :right })
+  }
+}
+
+fn cars_gone(run: Run) -> Int {
+  if run.lap.is_unzipped() { 0 } else { run.lap.passed }
+}
+
+fn best_finish_now(run: Run) -> Int {
+  if run.order.is_sorted() { return run.laps.size }
+  run.laps.size + 1 + par(run.forecast(run.hint()))
+}
+
+test "a par run is the player's until they slip, and the hint's from then on" (
+  length: Length,
+  seed: u32,
+  whims: List<u8>,
+) {
+  start = any_train(length, seed)
+  if start.is_sorted() { return }
+
+  // The player follows the hint except at their whims, and the model copies them until one costs.
+  var player = Run(start), model = Run(start), sent = 0, has_slipped = false
+  while not player.is_coming_home() {
+    car = player.order.cars[cars_gone(player)]
+    send_next_car(edit player, player.hint().has(car) != whims.any(whim => whim % 48 == sent))
+    sent += 1
+    if best_finish_now(player) > par(start) { has_slipped = true }
+    if not has_slipped { model = copy player }
+  }
+
+  while not model.is_coming_home() {
+    send_next_car(edit model, model.hint().has(model.order.cars[cars_gone(model)]))
+  }
+
+  found = par_run(start, player.laps)
+  expect found.map(lefts => lefts.sorted()) == model.laps.map(lefts => lefts.sorted())
+  expect found.size == par(start) and (has_slipped or found == player.laps)
 }
