@@ -1,5 +1,5 @@
 // A whole attempt at one train, lap after lap until it's sorted or the shift is over.
-import ./lap { Lap, Side, Step, arrival, max_laps, return_time }
+import ./lap { Lap, LapNumber, Side, Step, arrival, max_laps, return_time }
 import ./par { Plan, after_laps, best_way_to_finish, par }
 import ./train { Train, is_in_order, zipped }
 
@@ -12,7 +12,10 @@ pub type Run {
   // Either of these keeps the run from being saved or earning stars.
   pub readonly had_hint: Bool = false,
   pub readonly paused_while_crossing: Bool = false,
+  // The laps before this one were kept from an earlier run, which makes this one practice.
+  pub readonly first_lap: LapNumber = 1,
 }
+  claim @first_lap <= @lap.number
   claim @order.cars == after_laps(@start.cars, @laps)
   // However long it goes on, no car is lost or duplicated.
   claim is_permutation(@order.cars, @start.cars)
@@ -30,13 +33,41 @@ pub type Run {
 
 pub fn Run.new(start: Train) -> Run {
   claim result.start == start and result.laps.is_empty() and result.lap.elapsed == 0
-  claim not result.had_hint and not result.paused_while_crossing
+  claim not result.had_hint and not result.paused_while_crossing and result.first_lap == 1
 
   Run { start, order: start, lap: Lap(1, start) }
 }
 
+// A new run that keeps this one's earlier laps, and waits at the start of the given one.
+pub fn Run.back_to(self, number: LapNumber) -> Run {
+  require number <= @lap.number
+  claim result.start == @start and result.laps == @laps[..number - 1]
+  claim result.lap.train.cars == after_laps(@start.cars, @laps[..number - 1])
+  claim result.lap.number == number and result.lap.elapsed == 0 and result.lap.passed == 0
+  claim not result.had_hint and not result.paused_while_crossing and result.first_lap == number
+
+  // Going back to the first lap is just starting over.
+  claim if number == 1 { result == Run(@start) }
+
+  kept = @laps[..number - 1]
+  var order = @start
+  for lefts in kept { order = order.after_lap(lefts) }
+
+  Run { start: @start, laps: kept, order, lap: Lap(number, order), first_lap: number }
+}
+
+// The latest lap in which a car has taken its branch.
+pub fn Run.lap_to_redo(self) -> LapNumber? {
+  claim (result is none) == @is_untouched()
+  claim if result is some(number) {
+    number <= @lap.number and number == @laps.size + (if @is_crossing() { 1 } else { 0 })
+  }
+
+  if @lap.passed > 0 { @lap.number } else { LapNumber.of(@lap.number - 1) }
+}
+
 pub fn Run.roll(edit self, step: Step, selected: Side) {
-  claim @start == old @start
+  claim @start == old @start and @first_lap == old @first_lap
   claim @had_hint == old @had_hint and @paused_while_crossing == old @paused_while_crossing
 
   // What has been done is never rewritten.
@@ -95,7 +126,11 @@ pub fn Run.note_pause(edit self) {
   if @is_crossing() { @paused_while_crossing = true }
 }
 
-pub fn Run.is_unaided(self) -> Bool { not @had_hint and not @paused_while_crossing }
+pub fn Run.is_practice(self) -> Bool { @first_lap > 1 }
+
+pub fn Run.is_unaided(self) -> Bool {
+  not @had_hint and not @paused_while_crossing and not @is_practice()
+}
 
 // The lap's first car has taken its branch, and its last hasn't.
 pub fn Run.is_crossing(self) -> Bool {

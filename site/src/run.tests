@@ -9,7 +9,11 @@ pub fn side_by_plan(run: Run, plan: [List<Int>]) -> Side {
 }
 
 pub fn play(start: Train, plan: [List<Int>], step: Step = 100) -> Run {
-  var run = Run(start)
+  finish(Run(start), plan, step: step)
+}
+
+pub fn finish(begun: Run, plan: [List<Int>], step: Step = 100) -> Run {
+  var run = begun
   while not run.is_over() { run.roll(step, side_by_plan(run, plan)) }
 
   run
@@ -71,4 +75,36 @@ test "the hint holds still while it's followed, and makes par" (length: Length, 
   }
 
   expect run.laps_over_par() == 0
+}
+
+test "going back gives the run as it stood when that lap began" (
+  length: Length,
+  seed: u32,
+  choices: List<u16>,
+) {
+  start = any_train(length, seed)
+  plan = choices.map(bits => start.cars.filter(car => ((bits >> (car - 1)) & 1) == 1))
+  played = play(start, plan, step: 250)
+  var run = Run(start)
+  for number in 1..=played.laps.size {
+    while run.lap.number < number { run.roll(250, side_by_plan(run, plan)) }
+
+    back = played.back_to(number)
+    expect back.laps == run.laps and back.order == run.order and back.lap == Lap(number, run.order)
+    expect back.is_practice() == (number > 1)
+
+    // Making the same choices again makes the same run.
+    expect finish(back, plan, step: 250).laps == played.laps
+  }
+}
+
+test "the lap to redo is the latest in which a car has taken its branch" {
+  var run = Run(train_of([2, 1])), seen = List<(Int, Int, LapNumber?)>()
+  while run.lap.number < 3 {
+    now = (Int(run.lap.number), run.lap.passed, run.lap_to_redo())
+    if not seen.has(now) { seen.push(now) }
+    run.roll(250, :right)
+  }
+
+  expect seen == [(1, 0, none), (1, 1, 1), (1, 2, 1), (2, 0, 1), (2, 1, 2), (2, 2, 2)]
 }
