@@ -23,11 +23,12 @@ claim never uses game.hold except [controls.press, controls.press_key]
 claim never uses game.release except [controls.lift, controls.lift_key]
 
 type OpenPanel = departures | help
-type Shortcut = pause | start_over | hint
+type Shortcut = pause | start_over | redo_lap | hint
 
 const commands: List<Command<Shortcut>> = [
   Command { id: Shortcut.pause, label: "Pause or resume", keys: "p" },
   Command { id: Shortcut.start_over, label: "Start over", keys: "r" },
+  Command { id: Shortcut.redo_lap, label: "Redo lap", keys: "l" },
   Command { id: Shortcut.hint, label: "Show or hide the hint", keys: "h" },
 ]
 
@@ -71,6 +72,7 @@ fn key_down(event: KeyEvent) {
   match shortcut {
     :pause => game.toggle_pause()
     :start_over => game.start_over()
+    :redo_lap => game.redo_lap()
     :hint => game.show_hint(not game.shows_hint)
   }
 }

@@ -35,6 +35,7 @@ strong { font: 700 1.45rem/1.2 var(--font-heading); }
   font-size: 0.85em;
 }
 
+.redo { grid-area: redo; }
 .run-buttons { grid-area: buttons; display: flex; gap: 0.5rem; }
 
 @media (hover: none) {
@@ -44,6 +45,7 @@ strong { font: 700 1.45rem/1.2 var(--font-heading); }
 @media (orientation: portrait) {
   .switch-button { height: 4.6rem; }
   .run-buttons :global(button) { flex: 1; min-width: 0; }
+  .redo .label { position: static; width: auto; height: auto; clip-path: none; }
 }
 
 @media (max-height: 36rem) {

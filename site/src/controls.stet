@@ -72,8 +72,15 @@ pub view SwitchButton() {
   </button>
 }
 
+pub view RedoButton() {
+  <Button class="redo" disabled={game.current.lap_to_redo() is none} on.press={game.redo_lap()}>
+    <Icon name={icons.undo_2}/><span class="label">"Redo lap"</span>
+  </Button>
+}
+
 pub view RunButtons() {
   live is_paused = game.has_started and not game.is_rolling
+  live is_fresh = not game.has_started and game.current.is_unaided()
 
   <div class="run-buttons">
     <Button disabled={not game.has_started} on.press={game.toggle_pause()}>
@@ -82,7 +89,7 @@ pub view RunButtons() {
         if @is_paused { "Resume" } else { "Pause" }
       </span>
     </Button>
-    <Button disabled={not (game.has_started or game.current.had_hint)} on.press={game.start_over()}>
+    <Button disabled={@is_fresh} on.press={game.start_over()}>
       <Icon name={icons.rotate_ccw}/><span class="label">"Start over"</span>
     </Button>
   </div>

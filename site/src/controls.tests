@@ -115,6 +115,7 @@ test "a hint that's taken before the start can be undone without a keyboard" {
 table Move   | key: Str | button: Str {
   pause      | "p"      | ".run-buttons button:first-child"
   start_over | "r"      | ".run-buttons button:last-child"
+  redo_lap   | "l"      | ".redo"
   hint       | "h"      | ".hint"
   flick      | "space"  | "#switch"
 }

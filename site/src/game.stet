@@ -1,6 +1,6 @@
 // The game that's being played: the run, the hands on the switch, and the clock that drives them.
 import ./chalk
-import ./lap { Side, longest_step }
+import ./lap { LapNumber, Side, longest_step }
 import ./run { Run }
 import ./saved
 import ./sound
@@ -23,7 +23,7 @@ var rolled_until: F64? = none
 
 pub live selected = if @hands.is_empty() { Side.right } else { Side.left }
 pub live is_held_by_finger = @hands.any(hand => hand is :finger(_))
-pub live has_started = @current.lap.elapsed > 0 or not @current.laps.is_empty()
+pub live has_started = @current.lap.elapsed > 0 or @current.lap.number > @current.first_lap
 
 // Whatever stops the train while it's crossing counts as a pause.
 tested claim @is_rolling or not @current.is_crossing() or @current.paused_while_crossing
@@ -73,9 +73,17 @@ pub fn step_away() {
 
 pub fn start_over() { load(@current.start) }
 
-pub fn load(start: Train) {
+pub fn load(start: Train) { begin(Run(start)) }
+
+pub fn go_back(number: LapNumber) { begin(@current.back_to(number)) }
+
+pub fn redo_lap() {
+  if @current.lap_to_redo() is some(number) { go_back(number) }
+}
+
+fn begin(take fresh: Run) {
   pause()
-  @current = Run(start)
+  @current = fresh
   @shows_hint = false
   chalk.rub_out_hinted_marks()
 }

@@ -47,7 +47,7 @@ li { display: grid; grid-template-rows: 2.6em 1.4em; justify-items: center; marg
 .preview { min-height: 1.5em; max-width: none; margin: 0; color: var(--faded); }
 .preview b { color: var(--cream); word-spacing: 0.25em; }
 
-.hint { grid-area: hint; justify-self: end; }
+.hint { grid-area: hint; }
 .hint[aria-pressed="true"] { border-color: var(--left); color: var(--left); }
 
 @media (orientation: portrait) {
@@ -55,7 +55,6 @@ li { display: grid; grid-template-rows: 2.6em 1.4em; justify-items: center; marg
   ol { column-gap: 0.3em; }
   .preview { min-height: 6em; }
   .preview b { display: block; }
-  .hint { justify-self: stretch; }
 }
 
 @media (orientation: landscape) and (max-height: 36rem) {

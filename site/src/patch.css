@@ -1,4 +1,5 @@
 .patch {
+  position: relative;
   padding: 0.9em 1.7em 0.8em;
   border-radius: 0.6em;
   color: #38200c;
@@ -16,6 +17,19 @@ h2 {
   border-bottom: 1px solid #7b4d20;
   color: inherit;
   font-size: 1.3em;
+}
+
+.practice {
+  position: absolute;
+  top: 0;
+  left: 50%;
+  translate: -50% -80%;
+  margin: 0;
+  padding: 0 0.5em;
+  border-radius: 0.3em;
+  color: var(--ink);
+  background: var(--cream);
+  font: 700 max(1em, 9px) / 1.25 var(--font-sans);
 }
 
 dl { display: flex; justify-content: center; gap: 0.2em 1.7em; margin: 0; }

@@ -11,6 +11,7 @@ pub view Patch() {
 
   <section class="patch" aria-label="Score">
     <h2>{dispatcher.service.name}</h2>
+    if game.current.is_practice() { <p class="practice">"Practice"</p> }
     <dl>
       <div><dt>"Lap"</dt><dd>{@number}</dd></div>
       <div><dt>"Par"</dt><dd>{par(@start)}</dd></div>

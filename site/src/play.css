@@ -4,7 +4,7 @@
     "stage stage stage" minmax(9rem, 1fr)
     "coach coach coach" auto
     "manifest manifest manifest" auto
-    "hint switch buttons" auto / 1fr minmax(18rem, 26rem) 1fr;
+    "aids switch buttons" auto / 1fr minmax(15rem, 26rem) 1fr;
   align-items: center;
   gap: 0.6rem 1.25rem;
 }
@@ -32,17 +32,19 @@
 }
 
 .coach { grid-area: coach; margin: 0; max-width: none; font-size: 1.1rem; text-align: center; }
+.aids { grid-area: aids; display: flex; justify-content: end; gap: 0.5rem; }
 
 @media (orientation: portrait) {
   .play {
     grid-template:
       "stage coach coach" minmax(7.5rem, 1fr)
       "stage manifest manifest" auto
-      "stage hint buttons" minmax(2.5rem, 0.4fr)
+      "redo hint buttons" minmax(2.5rem, 0.4fr)
       "switch switch switch" auto / minmax(0, 1fr) 12.5% 26%;
     gap: 0.5rem;
   }
 
+  .aids { display: contents; }
   .stage { margin-left: -0.5rem; }
   .coach { font-size: clamp(0.85rem, min(3.6vw, 2.4vh), 1.3rem); }
 
@@ -52,6 +54,18 @@
     left: calc(50% + 58 * var(--unit));
     width: calc(160 * var(--unit));
     font-size: calc(24 * var(--unit));
+  }
+}
+
+/* With enough height, Redo lap gets a row beside the yard, and takes no room from it. */
+@media (orientation: portrait) and (min-height: 40rem) {
+  .play {
+    grid-template:
+      "stage coach coach" minmax(7.5rem, 1fr)
+      "stage manifest manifest" auto
+      "stage redo redo" auto
+      "stage hint buttons" auto
+      "switch switch switch" auto / minmax(0, 1fr) 12.5% 26%;
   }
 }
 

@@ -1,6 +1,6 @@
 // The screen on which a train is sorted.
 import ./chalk
-import ./controls { RunButtons, SwitchButton }
+import ./controls { RedoButton, RunButtons, SwitchButton }
 import ./dispatcher
 import ./game
 import ./manifest { HintButton, Manifest }
@@ -41,17 +41,19 @@ pub view Play() {
       <div class="infield"><Patch/></div>
     </div>
     <p class="coach" role="status">
-      // The advice stays up while the first car approaches, which is when it's needed.
-      if not game.has_started or (game.is_rolling and game.current.is_untouched()) {
-        {dispatcher.service.advice}
-      } else if game.is_rolling {
+      // The train's advice stays up while the first car approaches, which is when it's needed.
+      if game.is_rolling and not game.current.is_untouched() {
         {wording.progress(game.current)}
-      } else {
+      } else if game.has_started and not game.is_rolling {
         {wording.paused(game.current)}
+      } else if game.current.is_practice() {
+        {wording.practice(game.current)}
+      } else {
+        {dispatcher.service.advice}
       }
     </p>
     <Manifest/>
-    <HintButton/>
+    <div class="aids"><RedoButton/><HintButton/></div>
     <SwitchButton/>
     <RunButtons/>
   </div>

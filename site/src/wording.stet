@@ -40,6 +40,8 @@ pub proof fn progress_is_true(run: Run, planned: List<Int>) {
   nothing_beats_best_finish(run, planned)
 }
 
+pub fn practice(run: Run) -> Text { "Practice from lap {run.first_lap}. It isn't saved and earns no stars." }
+
 pub fn paused(run: Run) -> Text {
   if run.is_practice() or not run.is_crossing() { return "Paused. Take your time to plan." }
   "Paused while the train is crossing, so this run isn't saved and earns no stars."

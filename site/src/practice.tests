@@ -1,0 +1,157 @@
+// Going back to an earlier lap, and practicing from there.
+import test_tabs { BrowserTab, css, wait }
+import ./helpers {
+  coach, listed_slips, open_game, pick, play_lap, play_laps, play_to_verdict, position, score,
+  tiles,
+}
+
+with test_tabs
+
+const backward_train = "/?train=8-7-6-5-4-3-2-1"
+const practice_verdict = "That was practice. Sort it from lap 1 to earn stars."
+
+fn is_practice(tab: BrowserTab) -> Bool { tab.texts(css(".patch .practice")) == ["Practice"] }
+
+fn expect_waiting(tab: BrowserTab, lap: Int, order: [Int]) {
+  waiting = position(tab, order[0])
+  wait(1s)
+  expect position(tab, order[0]) == waiting and tab.is_visible("Press to start")
+  expect tiles(tab) == order and tab.texts(css(".wagon")) == order.map(car => "{car}")
+  expect score(tab)[0] == "{lap}" and is_practice(tab) == (lap > 1)
+  expect (coach(tab) == "Practice from lap {lap}. It isn't saved and earns no stars.") == (lap > 1)
+}
+
+fn expect_practice_verdict(tab: BrowserTab, verdict: Str) {
+  expect tab.texts(css(".verdict h2")) == [verdict]
+  expect tab.texts(css(".aided")) == [practice_verdict] and tab.count(css(".award")) == 0
+}
+
+test "Redo lap does nothing until the first car has taken its branch" {
+  tab = open_game(backward_train)
+  tab.set_frame_rate(10)
+  tab.press("h")
+  tab.press("l")
+  expect tab.is_disabled("Redo lap") and tab.attribute("Hint", "aria-pressed") == "true"
+  tab.press("space")
+  wait(3279ms)
+  tab.press("l")
+  expect tab.is_disabled("Redo lap") and tab.is_visible("Sending right")
+  wait(2ms)
+  tab.click("Redo lap")
+  expect_waiting(tab, 1, [8, 7, 6, 5, 4, 3, 2, 1])
+  expect tab.is_disabled("Redo lap") and tab.is_disabled("Start over")
+}
+
+test "each Redo lap goes back one more, and from lap 1 the run earns stars again" {
+  set_time_limit(120s)
+  is_by_key = each(true, false)
+  tab = open_game(backward_train)
+  play_laps(tab, [[7, 5, 3, 1], [5, 1, 6, 2]])
+  wait(5600ms)
+  play_lap(tab, [5], [])
+  for lap, order in reverse [
+    [8, 7, 6, 5, 4, 3, 2, 1],
+    [7, 5, 3, 1, 8, 6, 4, 2],
+    [5, 1, 6, 2, 7, 3, 8, 4],
+  ] {
+    if is_by_key { tab.press("l") } else { tab.click("Redo lap") }
+    expect_waiting(tab, lap + 1, order)
+  }
+
+  play_to_verdict(tab, [[7, 5, 3, 1], [5, 1, 6, 2], [1, 2, 3, 4]])
+  expect tab.name_of(css(".award .stars")) == "3 of 3 stars"
+  expect tab.stored(:local, "logbook") == `{"fewest_laps":{"8-7-6-5-4-3-2-1":3}}`
+}
+
+test "while a lap's first car approaches, Redo lap goes back to the lap before, once for a long press" {
+  tab = open_game("/?train=2-1")
+  play_laps(tab, [[], []])
+  wait(6s)
+  expect score(tab)[0] == "3"
+  tab.key_down("l")
+  tab.key_repeat("l")
+  expect_waiting(tab, 2, [2, 1])
+
+  // Nor does P start a practice run that's waiting.
+  tab.press("p")
+  expect_waiting(tab, 2, [2, 1])
+  expect tab.is_disabled("Pause")
+}
+
+test "an earlier score stands, and practice is the only reason for no stars" {
+  tab = open_game("/?train=3-5-1-4-2")
+  play_laps(tab, [[5, 1, 2], [1, 2, 3, 4]])
+  tab.press("l")
+  expect_waiting(tab, 2, [5, 1, 2, 3, 4])
+  expect score(tab)[3] == "2"
+  tab.press("space")
+  expect coach(tab) == "Still on par. This order needs 1 more lap."
+  play_lap(tab, [5], [])
+  tab.press("p")
+  expect coach(tab) == "Paused. Take your time to plan." and is_practice(tab)
+  tab.press("h")
+  tab.press("p")
+  play_lap(tab, [1, 2, 3, 4], [1, 2, 3, 4])
+  expect is_practice(tab)
+  wait(6s)
+  expect_practice_verdict(tab, "Right on par!")
+  expect tab.stored(:local, "logbook") == `{"fewest_laps":{"3-5-1-4-2":2}}`
+}
+
+test "going back puts the hint away, and treats the chalk as a new run does" {
+  tab = open_game("/?train=3-5-1-4-2")
+  chalked = css(".manifest [aria-pressed=true]")
+  play_laps(tab, [[5, 1, 2]])
+  tab.click("Chalk car 1")
+  tab.press("h")
+  tab.click("Chalk car 5")
+  wait(5600ms)
+  play_lap(tab, [5], [])
+  if each(false, true) { tab.press("h") }
+  tab.press("l")
+  expect tab.attribute("Hint", "aria-pressed") == "false" and tab.texts(chalked) == ["1"]
+  tab.click("Chalk car 2")
+  tab.press("r")
+  play_laps(tab, [[5, 1, 2]])
+  expect tab.texts(chalked) == ["1", "2"] and not is_practice(tab)
+}
+
+test "the kept laps count toward the limit of ten, and L works at the verdict" {
+  set_time_limit(120s)
+  tab = open_game("/?train=2-1")
+  slips = List.filled_by(10, index => "Lap {index + 1}: car 1 went right, and cost a lap.")
+  play_to_verdict(tab, List.filled(10, List<Int>()))
+  expect tab.is_visible("The zipper stuck") and listed_slips(tab) == slips
+  tab.press("l")
+  expect_waiting(tab, 10, [2, 1])
+  play_to_verdict(tab, [[]])
+  expect_practice_verdict(tab, "The zipper stuck")
+  expect listed_slips(tab) == slips
+  tab.press("l")
+  play_to_verdict(tab, [[1]])
+  expect_practice_verdict(tab, "9 over par")
+  expect listed_slips(tab) == slips[..9] and tab.stored(:local, "logbook") is none
+}
+
+type Ending = start_over | try_again | pick_train | reload
+
+test "starting over, trying again, picking the train and reloading all end practice" {
+  tab = open_game("/?train=3-1-4-2")
+  play_laps(tab, [[4], []])
+  tab.press("l")
+  expect_waiting(tab, 2, [4, 3, 1, 2])
+  expect tab.address() == "/?train=3-1-4-2"
+  match each(Ending.all) {
+    :start_over => tab.click("Start over")
+    :try_again => {
+      play_to_verdict(tab, [[4, 1, 2], [1, 2, 3]])
+      tab.click("Copy a link")
+      expect (tab.copied() else "").ends_with("/?train=3-1-4-2")
+      tab.click("Try again")
+    }
+    :pick_train => pick(tab, "First Stitch")
+    :reload => tab.reload()
+  }
+
+  expect_waiting(tab, 1, [3, 1, 4, 2])
+}
