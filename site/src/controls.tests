@@ -1,5 +1,5 @@
 import test_tabs { BrowserTab, css, role, wait }
-import ./helpers { is_held, open_game, wait_until_past }
+import ./helpers { coach, is_held, open_game, wait_until_past }
 
 with test_tabs
 
@@ -35,6 +35,17 @@ test "a touch presses any button once, as a click does, whether or not a finger 
   })
 
   expect screens[0] == screens[1]
+}
+
+test "one thumb can redo a lap while the other holds the switch, and goes back just one" {
+  set_time_limit(120s)
+  tab = open_game("/?train=2-1")
+  tab.set_frame_rate(5)
+  tab.finger_down(css("#switch"), 100.0, 30.0)
+  wait(13s)
+  touch(tab, "Redo lap")
+  wait(1s)
+  expect coach(tab).starts_with("Practice from lap 2.") and tab.is_visible("Press to start")
 }
 
 test "a second finger presses nothing if the button is disabled, or if it slides away" {

@@ -39,6 +39,9 @@ h2 { margin: 0; font-size: 2.3rem; line-height: 1.1; outline: none; }
 .slips :is(p, ol, li) { max-width: none; margin: 0; padding: 0; list-style: none; }
 .slips li { color: #ffa79c; }
 
+.practice-buttons { display: flex; flex-wrap: wrap; justify-content: center; gap: 0.5rem; }
+.practice-buttons:has(button) { margin-top: 0.8rem; }
+
 @media (max-width: 56rem) {
   .outcome { grid-template-columns: minmax(0, 1fr); }
 

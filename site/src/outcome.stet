@@ -56,6 +56,7 @@ pub view Outcome() {
           :yours => {
             <Braid start={@start} laps={game.current.laps}/>
             <Slips/>
+            <PracticeButtons/>
           }
           :best => <Braid start={@start} laps={par_run(@start, game.current.laps)}/>
         }
@@ -76,4 +77,14 @@ view Slips() {
       </ol>
     }
   </section>
+}
+
+view PracticeButtons() {
+  <div class="practice-buttons">
+    for number in 2..=game.current.lap.number {
+      <button on.click={game.go_back(number)}>
+        <Icon name={icons.undo_2}/>"Practice from lap {number}"
+      </button>
+    }
+  </div>
 }

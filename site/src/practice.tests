@@ -1,8 +1,8 @@
 // Going back to an earlier lap, and practicing from there.
 import test_tabs { BrowserTab, css, wait }
 import ./helpers {
-  coach, listed_slips, open_game, pick, play_lap, play_laps, play_to_verdict, position, score,
-  tiles,
+  coach, listed_slips, marked_slips, open_game, pick, play_lap, play_laps, play_to_verdict,
+  position, score, tiles,
 }
 
 with test_tabs
@@ -154,4 +154,70 @@ test "starting over, trying again, picking the train and reloading all end pract
   }
 
   expect_waiting(tab, 1, [3, 1, 4, 2])
+}
+
+test "each lap of the player's run after the first has a button to practice from it" {
+  tab = open_game("/?train=3-1-4-2")
+  buttons = css(".practice-buttons button")
+  play_to_verdict(tab, [[4, 2], [4, 1], [1, 2, 3]])
+  expect tab.texts(buttons) == ["Practice from lap 2", "Practice from lap 3"]
+  tab.click("A par run")
+  expect tab.texts(buttons) == []
+  tab.click("Your run")
+  tab.click("Practice from lap 2")
+  expect_waiting(tab, 2, [4, 2, 3, 1])
+
+  // The slips of a lap that's kept are still there, and so is the choice of laps.
+  play_to_verdict(tab, [[4, 1], [1, 2, 3]])
+  expect marked_slips(tab) == [["1", "4"], [], []] and tab.count(buttons) == 2
+  tab.click("Try again")
+  play_to_verdict(tab, [[1, 2]])
+  expect tab.texts(buttons) == []
+}
+
+test "practice runs at its lap's speed, and making par in it doesn't better the score" {
+  set_time_limit(120s)
+  tab = open_game(backward_train)
+  play_to_verdict(tab, [[7, 5, 3, 1], [5, 1, 6, 2], [1, 2, 3], [1, 2, 3, 4]])
+  expect listed_slips(tab) == ["Lap 3: car 4 went right, and cost a lap."]
+  tab.click("Practice from lap 3")
+  expect_waiting(tab, 3, [5, 1, 6, 2, 7, 3, 8, 4])
+  expect score(tab) == ["3", "3", "1.5×", "4"]
+
+  // Car 5 is due at 2160 ms, and car 1 at 2700.
+  tab.press("space")
+  wait(2159ms)
+  expect tab.texts(css(".manifest .tag")) == []
+  wait(2ms)
+  expect tab.texts(css(".manifest .tag")) == ["right"]
+  tab.key_down("space")
+  wait(538ms)
+  expect tab.texts(css(".manifest .tag")) == ["right"]
+  wait(2ms)
+  expect tab.texts(css(".manifest .tag")) == ["right", "left"]
+  tab.key_up("space")
+  play_lap(tab, [6, 2, 7, 3, 8, 4], [2, 3, 4])
+  wait(6s)
+  expect_practice_verdict(tab, "Right on par!")
+  expect listed_slips(tab) == ["No slips."] and marked_slips(tab) == [[], [], []]
+  tab.click("Try again")
+  expect score(tab)[3] == "4"
+  tab.reload()
+  expect score(tab)[3] == "4"
+}
+
+test "the keys are still heard after a button that went back is removed or disabled" {
+  set_time_limit(120s)
+  tab = open_game("/?train=2-1")
+  _ = tab.bounding_box("Hint")  // This moves the test to a real browser.
+  play_to_verdict(tab, [[], [], [1]])
+  tab.press_in("Practice from lap 3", "enter")
+  tab.press("l")
+  expect_waiting(tab, 2, [2, 1])
+  tab.click("Redo lap")
+  expect_waiting(tab, 1, [2, 1])
+  play_laps(tab, [[1]])
+  tab.press("l")
+  expect_waiting(tab, 1, [2, 1])
+  expect score(tab)[3] == "1"
 }
