@@ -50,6 +50,14 @@ h1 { margin: 0 auto 0 0; font-size: 1.6rem; white-space: nowrap; }
   border-color: var(--thread);
 }
 
+/* A tooltip stands above its button, and never keeps a press from what's under it. */
+.tip { pointer-events: none; }
+
+/* On a wide screen the big button stands beside Hint and is taller, so a tooltip has to clear it. */
+@media (orientation: landscape) {
+  .tip { translate: 0 -1.6rem; }
+}
+
 /* On a small screen a button shows just its icon, and keeps its words for screen readers. */
 @media (orientation: portrait), (max-width: 56rem), (max-height: 36rem) {
   main { gap: 0.25rem; padding: 0.4rem 0.6rem 0.6rem; }

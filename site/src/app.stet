@@ -101,7 +101,7 @@ view Page() {
     if @open_panel == OpenPanel.help {
       <Help on.close={@open_panel = none}><shortcuts.Sheet commands={commands}/></Help>
     }
-    <tooltips.Tooltips/>
+    <tooltips.Tooltips popup_class="tip"/>
     <toasts.ToastList/>
   </main>
 }

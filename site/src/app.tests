@@ -205,6 +205,8 @@ test "the whole game is in view in a window of any shape, from 320 by 540 up" {
       tab.resize(width, height)
       expect tab.bounding_box(css("main")).height <= F64(height)
       expect not tab.overflows_horizontally(css("html"))
+      expect tab.bounding_boxes(css(".redo, .hint, .run-buttons button"))
+        .all(box => box.width >= 32.0)
     }
   }
 }

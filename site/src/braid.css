@@ -46,10 +46,25 @@ text { dominant-baseline: central; font-weight: 700; }
 .tracer button[aria-pressed="true"] { color: var(--ink); background: var(--color); }
 .journey { min-height: 1.5em; max-width: none; margin: 0.5rem 0 0; text-align: center; }
 
+/* The drawing shrinks to fit, so the type is sized as a share of its --width, which comes to over
+   11 px in a window of 360. Words that outgrow the drawing's margins reach into the padding. */
 @media (max-width: 34rem) {
+
+  .braid {
+    --type: max(12px, var(--width) * 0.045px);
+    box-sizing: content-box;
+    width: 85%;
+    padding: 0 3.3% 0 11.7%;
+    overflow: visible;
+  }
+
   .bead circle { r: 21px; }
-  .bead text { font-size: 25px; }
-  .caption { font-size: 20px; }
+  .bead text { font-size: max(25px, var(--type) * 0.96); letter-spacing: -0.04em; }
+  .branch text { font-size: var(--type); text-transform: none; }
+  .caption, .lost { text-anchor: end; }
+  .caption { font-size: max(20px, var(--type)); translate: 70px -30px; }
+  .lost { font-size: var(--type); translate: 70px -14px; }
+  .slip > * { scale: 1.35; }
 }
 
 /* The threads are sewn in a lap at a time. */

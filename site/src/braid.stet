@@ -30,6 +30,7 @@ pub view Braid(start: Train, laps: [List<Int>]) {
     class="braid"
     viewBox="{-side_margin} {-margin} {@width} {row_height * @rows.size + 2 * margin}"
     style.max-width="{@width * (if @rows.size < 3 { 13 } else { 10 }) / 10}px"
+    style.--width={@width}
     role="img"
     aria-label="A braid of {@size} cars through {wording.laps(@rows.size)}"
   >

@@ -38,7 +38,7 @@ strong { font: 700 1.45rem/1.2 var(--font-heading); }
 .redo { grid-area: redo; }
 .run-buttons { grid-area: buttons; display: flex; gap: 0.5rem; }
 
-@media (hover: none) {
+@media (hover: none), (orientation: landscape) and (max-width: 30rem) {
   .key { display: none; }
 }
 

@@ -85,7 +85,9 @@ pub fn play_to_verdict(tab: BrowserTab, plan: [List<Int>]) {
   wait(6s)
 }
 
-pub fn tiles(tab: BrowserTab) -> List<Int> { tab.texts(css(".car")).filter_map(car => car.to_int()) }
+pub fn tiles(tab: BrowserTab) -> List<Int> {
+  tab.texts(css(".car")).filter_map(car => car.to_int())
+}
 
 pub fn listed_slips(tab: BrowserTab) -> List<Text> { tab.texts(css(".slips :is(li, p)")) }
 

@@ -10,7 +10,7 @@ ol {
   list-style: none;
 }
 
-li { display: grid; grid-template-rows: 2.6em 1.4em; justify-items: center; margin: 0; }
+li { position: relative; display: grid; grid-template-rows: 2.6em 1.4em; justify-items: center; margin: 0; }
 
 .car {
   width: 2.3em;
@@ -38,6 +38,22 @@ li { display: grid; grid-template-rows: 2.6em 1.4em; justify-items: center; marg
   font-weight: 800;
   line-height: 1.35;
   text-transform: uppercase;
+}
+
+/* This straddles the first tile's top edge, so it takes no room. */
+.front {
+  position: absolute;
+  top: 0;
+  translate: 0 -55%;
+  padding: 0 0.3em;
+  border: 1px solid var(--cream);
+  border-radius: 3px;
+  color: var(--cream);
+  background: var(--ink);
+  font-size: max(0.7em, 10px);
+  font-weight: 700;
+  line-height: 1;
+  pointer-events: none;
 }
 
 .hold { color: var(--ink); background: #fff; }

@@ -24,6 +24,7 @@ pub view Manifest() {
           >
             {car}
           </Button>
+          if place == 0 { <span class="front">"front"</span> }
           if taken is some(side) {
             <span class="tag {side.name}">{side.name}</span>
           } else if is_marked {
@@ -52,6 +53,7 @@ pub view HintButton() {
   <Button
     class="hint"
     data-tip={if not game.is_rolling { "Chalks a best lap for you, but the run earns no stars" }}
+    data-tip-side="top"
     aria-pressed={game.shows_hint}
     disabled={game.current.is_coming_home()}
     on.press={game.show_hint(not game.shows_hint)}

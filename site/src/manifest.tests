@@ -49,7 +49,7 @@ test "the row shows where each car went, whatever was chalked, and then the new 
   expect tab.texts(css(".manifest .tag")) == ["right", "left", "hold"]
   expect tab.texts(css(".preview b")) == ["1 2 3 4"]
   play_lap(tab, [4, 2], [])
-  expect tab.texts(css(".manifest li")) == ["1", "3", "4", "2"]
+  expect tab.texts(css(".manifest li")) == ["1 front", "3", "4", "2"]
   expect chalked(tab) == []
   tab.click("Start over")
   expect chalked(tab) == ["3", "2"]
@@ -181,6 +181,34 @@ test "however it's called up, a tooltip shows only while the train is still" {
     expect tab.attribute("Hint", "aria-describedby") is none
     tab.press("p")
   }
+}
+
+test "in a window of any shape, the tooltip is clear of the big button, even during a pause" {
+  set_time_limit(180s)
+  tab = open_game("/?train=8-5-10-12-4-2-9-7-6-3-11-1")
+  tab.set_frame_rate(5)
+  tab.press("space")
+  wait(1s)
+  tab.press("p")
+  for (width, height) in [
+    (320, 540), (360, 640), (390, 800), (700, 700), (820, 1180), (540, 320), (844, 390), (640, 577),
+    (1280, 800),
+  ] {
+    tab.resize(width, height)
+    tab.hover(css("h1"))
+    tab.hover("Hint")
+    wait(1s)
+    expect not tab.bounding_box(role(:tooltip)).overlaps(tab.bounding_box(css("#switch")))
+  }
+}
+
+test "the front tile alone is marked, above its number" {
+  set_time_limit(120s)
+  tab = open_game("/?train=8-5-10-12-4-2-9-7-6-3-11-1")
+  tab.resize(360, 640)
+  (mark, tile) = (tab.bounding_box(css(".manifest .front")), tab.bounding_box("Chalk car 8"))
+  expect mark.overlaps(tile) and mark.y + mark.height < tile.y + tile.height / 4.0
+  expect not mark.overlaps(tab.bounding_box("Chalk car 5"))
 }
 
 type Tile = Int where 1 <= it <= 4

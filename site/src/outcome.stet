@@ -82,9 +82,7 @@ view Slips() {
 view PracticeButtons() {
   <div class="practice-buttons">
     for number in 2..=game.current.lap.number {
-      <button on.click={game.go_back(number)}>
-        <Icon name={icons.undo_2}/>"Practice from lap {number}"
-      </button>
+      <button on.click={game.go_back(number)}>"Practice from lap {number}"</button>
     }
   </div>
 }

@@ -40,7 +40,9 @@ pub proof fn progress_is_true(run: Run, planned: List<Int>) {
   nothing_beats_best_finish(run, planned)
 }
 
-pub fn practice(run: Run) -> Text { "Practice from lap {run.first_lap}. It isn't saved and earns no stars." }
+pub fn practice(run: Run) -> Text {
+  "Practice from lap {run.first_lap}. It isn't saved and earns no stars."
+}
 
 pub fn paused(run: Run) -> Text {
   if run.is_practice() or not run.is_crossing() { return "Paused. Take your time to plan." }
@@ -49,9 +51,13 @@ pub fn paused(run: Run) -> Text {
 
 // The verdict shows this in place of the stars.
 pub fn why_no_stars(run: Run) -> Text? {
-  claim (result is none) == (not run.had_hint and not run.paused_while_crossing and run.first_lap == 1)
+  claim (result is none)
+    == (not run.had_hint and not run.paused_while_crossing and run.first_lap == 1)
 
-  if run.is_practice() { return "That was practice. Sort it from lap 1 to earn stars." }
+  if run.is_practice() {
+    return "That was practice. Sort it from lap 1 to earn stars."
+  }
+
   match (run.had_hint, run.paused_while_crossing) {
     (false, false) => none
     (true, false) => "You had a hint. Sort it without one to earn stars."

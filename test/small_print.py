@@ -1,0 +1,77 @@
+#!/usr/bin/env python3
+"""Measures the type in the built site's braids, in a window that's 360 px wide."""
+import itertools
+import sys
+import unittest
+
+sys.dont_write_bytecode = True
+from chromium import open_tab
+
+# Each frame comes at once and counts for 250 ms, and Space is held for three frames in seven.
+PLAY_AT_ONCE = """
+  let frame = 0
+  window.cancelAnimationFrame = clearTimeout
+  window.requestAnimationFrame = callback => setTimeout(() => {
+    frame += 1
+    dispatchEvent(new KeyboardEvent(frame % 7 < 3 ? 'keydown' : 'keyup', { key: ' ' }))
+    callback(performance.timeOrigin + 250 * frame)
+  })
+  dispatchEvent(new KeyboardEvent('keydown', { key: ' ' }))
+"""
+
+MEASURE_WORDS = """[...document.querySelectorAll('.braid text')].map(word => ({
+  text: word.textContent,
+  size: parseFloat(getComputedStyle(word).fontSize) * word.getScreenCTM().a,
+  box: word.getBoundingClientRect().toJSON(),
+}))"""
+
+
+def overlap(one, other):
+    # A line's box has a little space above and below its letters.
+    across = min(one["right"], other["right"]) - max(one["left"], other["left"])
+    down = min(one["bottom"], other["bottom"]) - max(one["top"], other["top"])
+    return across > 0 and down > 1
+
+
+def open_on_phone(tab, cars):
+    tab.call("Emulation.setDeviceMetricsOverride", width=360, height=640, deviceScaleFactor=2, mobile=True)
+    tab.visit("/?train=" + "-".join(map(str, cars)))
+
+
+class SmallPrint(unittest.TestCase):
+    def read_braid(self, tab, frame):
+        """Checks that every word is large enough, whole and in the clear, and returns them."""
+        words = tab.evaluate(MEASURE_WORDS)
+        edges = tab.evaluate(f"document.querySelector('{frame}').getBoundingClientRect().toJSON()")
+        for word in words:
+            self.assertGreaterEqual(word["size"], 11, word)
+            self.assertTrue(edges["left"] < word["box"]["left"] < word["box"]["right"] < edges["right"], word)
+        for one, other in itertools.combinations(words, 2):
+            self.assertFalse(overlap(one["box"], other["box"]), (one, other))
+        for selector in ["html", frame]:
+            spill = f"(it => it.scrollWidth - it.clientWidth)(document.querySelector('{selector}'))"
+            self.assertEqual(tab.evaluate(spill), 0)
+        return {word["text"] for word in words}
+
+    def test_a_braid_of_any_length_can_be_read(self):
+        with open_tab() as tab:
+            for length in [2, 3, 5, 8, 12]:
+                open_on_phone(tab, [length, *range(1, length)])
+                tab.evaluate(PLAY_AT_ONCE)
+                tab.wait_until("document.querySelector('.braid')")
+                said = self.read_braid(tab, ".sampler")
+
+            # The longest train shows the longest words.
+            self.assertLessEqual({"Lap 10", "lost 1 lap", "lost 2 laps", "left", "right", "12"}, said)
+
+    def test_the_example_in_the_help_can_be_read(self):
+        with open_tab() as tab:
+            open_on_phone(tab, [2, 1])
+            tab.evaluate("document.querySelectorAll('header button')[1].click()")
+            tab.wait_until("document.querySelector('details')")
+            tab.evaluate("document.querySelector('details').open = true")
+            tab.wait_until("document.getAnimations().length == 0")
+            self.assertIn("Lap 2", self.read_braid(tab, ".panel"))
+
+
+unittest.main()
