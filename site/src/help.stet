@@ -34,6 +34,20 @@ pub view Help(children: view(), on.close) {
           ". If you pause then, open a dialog or leave the window, the run goes on, but isn't saved and earns no stars."
         </li>
         <li>"The hint chalks a best lap for you, but that run earns no stars."</li>
+        <li>
+          "A "
+          <b>"slip"</b>
+          " is a car whose branch cost you a lap, however well you played after it. Differing from the hint isn't always one. The braid marks each slip with a cross, and \"A par run\" keeps your choices up to the first."
+        </li>
+        <li>
+          <b>"Redo lap"</b>
+          " goes back to the latest lap in which a car has taken its branch, and one more each time. After a run, you can go back to any lap. The earlier laps are kept, and still count."
+        </li>
+        <li>
+          "From lap 2 or later that's "
+          <b>"practice"</b>
+          ", which isn't saved and earns no stars, so pause as you like. Going back to lap 1 is starting over."
+        </li>
       </ul>
       <details>
         <summary>"The trick to making par"</summary>

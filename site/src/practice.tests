@@ -221,3 +221,11 @@ test "the keys are still heard after a button that went back is removed or disab
   expect_waiting(tab, 1, [2, 1])
   expect score(tab)[3] == "1"
 }
+
+test "the help explains slips and practice, and gives the key" {
+  tab = open_game("/")
+  tab.click("How to play")
+  expect tab.has_text(css(".help"), "A slip is a car whose branch cost you a lap")
+  expect tab.has_text(css(".help"), "that's practice, which isn't saved and earns no stars")
+  expect tab.texts(css(".help"))[0].contains("Redo lap L")
+}
