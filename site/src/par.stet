@@ -120,6 +120,16 @@ pub proof fn following_chains_is_best(before: Train, gone: [Int], lefts: [Int], 
   following_chains_walks_least(before.cars, lefts, other, before.cars.size)
 }
 
+// Sending one car the other way never costs more than a lap.
+pub proof fn one_car_costs_at_most_one_lap(before: Train, lefts: [Int], other: [Int], car: Int) {
+  require every number in before.cars { number == car or lefts.has(number) == other.has(number) }
+  claim laps_needed(zipped(before.cars, other)) <= laps_needed(zipped(before.cars, lefts)) + 1
+
+  lap_keeps_cars(before.cars, lefts)
+  lap_keeps_cars(before.cars, other)
+  one_car_adds_a_short_walk(before.cars, lefts, other, car, before.cars.size)
+}
+
 pub spec fn laps_needed(cars: [Int]) -> Int { laps_to_join(breaks(cars, cars.size) + 1) }
 
 // Which chain a car is in, counting from 0.

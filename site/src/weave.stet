@@ -1,7 +1,7 @@
 // What the braid shows: where every car went in every lap.
 import ./lap { Side }
 import ./par { after_laps, laps_needed, par }
-import ./slips { costs_a_lap, is_slip }
+import ./slips { costs_a_lap, fewest_laps_after, is_slip }
 import ./train { Train, is_in_order, zipped }
 
 // One car's way through one lap, from a place in the train to another.
@@ -44,8 +44,14 @@ pub fn rows(start: Train, laps: [List<Int>]) -> List<Row> {
       shows_lap(woven[lap], after_laps(start.cars, laps[..lap]), laps[lap])
     }
 
+    invariant every lap in 0..done {
+      is_in_order(after_laps(start.cars, laps[..lap]))
+        or woven[lap].strands.count(strand => strand.is_slip) == woven[lap].laps_lost
+    }
+
     invariant woven.sum(row => row.laps_lost) == done + par(before) - par(start)
 
+    proof par.only_a_sorted_train_needs_no_laps(before)
     proof par.a_lap_saves_at_most_one(before, lefts)
     after = before.after_lap(lefts)
     woven.push(Row { strands: strands(before, lefts), laps_lost: 1 + par(after) - par(before) })
@@ -75,10 +81,16 @@ spec fn traces_lap(found: [Strand], before: [Int], lefts: [Int]) -> Bool {
 
 fn strands(before: Train, lefts: [Int]) -> List<Strand> {
   claim traces_lap(result, before.cars, lefts)
+  claim result.count(strand => strand.is_slip)
+    == laps_needed(zipped(before.cars, lefts)) - max(par(before) - 1, 0)
 
+  proof slips.a_lap_begins_on_par(before, lefts)
   after = before.after_lap(lefts)
   var found = List<Strand>()
   for from, car in before.cars {
+    invariant found.count(strand => strand.is_slip)
+      == fewest_laps_after(before.cars, lefts, from) - max(par(before) - 1, 0)
+
     to = after.cars.find(car) else panic("a lap loses no car")
     side = if lefts.has(car) { Side.left } else { Side.right }
     found.push(Strand { car, from, side, to, is_slip: is_slip(before, lefts, from) })

@@ -97,6 +97,20 @@ proof fn following_chains_walks_least(cars: [Int], lefts: [Int], other: [Int], c
   }
 }
 
+// Moving one car changes just the step to it and the step from it, each by at most one branch.
+proof fn one_car_adds_a_short_walk(cars: [Int], lefts: [Int], other: [Int], moved: Int, car: Int) {
+  require is_train(cars) and 1 <= car <= cars.size
+  require every number in cars { number == moved or lefts.has(number) == other.has(number) }
+  claim branches_walked(cars, other, car) - branches_walked(cars, lefts, car)
+    <= if car < moved { 0 } else if car == moved { 1 } else { 2 }
+
+  if car > 1 {
+    one_car_adds_a_short_walk(cars, lefts, other, moved, car - 1)
+    order_after_lap(cars, lefts, car, car - 1)
+    order_after_lap(cars, other, car, car - 1)
+  }
+}
+
 proof fn each_lap_saves_at_most_one(cars: [Int], laps: [List<Int>]) {
   require is_train(cars)
   claim is_train(after_laps(cars, laps))
