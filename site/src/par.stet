@@ -126,7 +126,6 @@ pub proof fn one_car_costs_at_most_one_lap(before: Train, lefts: [Int], other: [
   claim laps_needed(zipped(before.cars, other)) <= laps_needed(zipped(before.cars, lefts)) + 1
 
   lap_keeps_cars(before.cars, lefts)
-  lap_keeps_cars(before.cars, other)
   one_car_adds_a_short_walk(before.cars, lefts, other, car, before.cars.size)
 }
 

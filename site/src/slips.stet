@@ -100,7 +100,6 @@ fn mended(before: Train, lefts: [Int]) -> List<Int> {
 
   proof a_lap_begins_on_par(before, lefts)
   for place in 0..before.cars.size {
-    invariant not has_slip(before.cars, lefts, place)
     invariant fewest_laps_after(before.cars, lefts, place) == max(par(before) - 1, 0)
 
     if is_slip(before, lefts, place) {

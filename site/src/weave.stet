@@ -51,8 +51,6 @@ pub fn rows(start: Train, laps: [List<Int>]) -> List<Row> {
 
     invariant woven.sum(row => row.laps_lost) == done + par(before) - par(start)
 
-    proof par.only_a_sorted_train_needs_no_laps(before)
-    proof par.a_lap_saves_at_most_one(before, lefts)
     after = before.after_lap(lefts)
     woven.push(Row { strands: strands(before, lefts), laps_lost: 1 + par(after) - par(before) })
     before = after

@@ -11,10 +11,8 @@ proof fn no_finish_beats_fewest(before: Train, lefts: [Int], other: [Int], gone:
   claim fewest_laps_after(before.cars, lefts, gone) <= laps_needed(zipped(before.cars, other))
 
   cars = before.cars
-  if gone == cars.size {
-    filter_same(cars, car => lefts.has(car), car => other.has(car))
-    filter_same(cars, car => not lefts.has(car), car => not other.has(car))
-  } else if other.has(cars[gone]) {
+  if gone == cars.size { return }
+  if other.has(cars[gone]) {
     no_finish_beats_fewest(before, lefts + [cars[gone]], other, gone + 1)
   } else {
     no_finish_beats_fewest(before, lefts.filter(car => car != cars[gone]), other, gone + 1)
