@@ -15,7 +15,9 @@ pub spec fn after_laps(cars: [Int], laps: [List<Int>]) -> [Int] {
   zipped(after_laps(cars, laps[..laps.size - 1]), laps[laps.size - 1])
 }
 
-pub fn par(train: Train) -> Int { laps_to_join(chain_of(train.cars, train.cars.size) + 1) }
+pub fn par(train: Train) -> Int { laps_to_join(chains_in(train)) }
+
+pub fn chains_in(train: Train) -> Int { chain_of(train.cars, train.cars.size) + 1 }
 
 // No way of working the switch sorts a train in fewer laps than par.
 pub proof fn nothing_beats_par(start: Train, laps: [List<Int>]) {
@@ -155,7 +157,7 @@ fn is_ahead(cars: [Int], car: Int, other: Int) -> Bool {
 }
 
 // This is how many times the chains have to be halved to leave one. No train has more than 16.
-table laps_to_join(chains: Int) -> Int {
+pub table laps_to_join(chains: Int) -> Int {
   1     => 0
   2     => 1
   3..=4 => 2

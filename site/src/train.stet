@@ -52,6 +52,13 @@ pub spec fn is_in_order(cars: [Int]) -> Bool {
   every place in 0..cars.size { cars[place] == place + 1 }
 }
 
+// Couples a car on at the back. To make room for its number, those from there up each gain one.
+pub fn Train.with_last_car(self, number: Int) -> Train {
+  require @cars.size < max_cars and 1 <= number <= @cars.size + 1
+
+  Train { cars: @cars.map(car => if car < number { car } else { car + 1 }) + [number] }
+}
+
 // The train that comes out of a lap in which the cars in `lefts` went left, and the rest right.
 pub fn Train.after_lap(self, lefts: [Int]) -> Train {
   claim result.cars == zipped(@cars, lefts)

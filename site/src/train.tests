@@ -10,6 +10,14 @@ pub fn any_train(length: Length, seed: u32) -> Train {
   train_of(cars)
 }
 
+// This puts the highest number in each place of each shorter train.
+pub fn every_train(length: Int) -> List<Train> {
+  if length == 1 { return [train_of([1])] }
+  every_train(length - 1).flat_map(shorter => {
+    List.filled_by(length, at => train_of(shorter.cars[..at] + [length] + shorter.cars[at..]))
+  })
+}
+
 test "a train has each number from 1 just once" {
   expect Train.of([2, 3, 1]) is not none
   expect Train.of([]) is none
@@ -37,4 +45,9 @@ test "a train is sorted when it counts up from the front" {
   expect train_of([1, 2, 3]).is_sorted()
   expect not train_of([3, 2, 1]).is_sorted()
   expect not train_of([1, 3, 2]).is_sorted()
+}
+
+test "a car that's coupled on goes last, and the higher numbers make room for it" {
+  expect train_of([3, 1, 2]).with_last_car(2).cars == [4, 1, 3, 2]
+  expect train_of([3, 1, 2]).with_last_car(4).cars == [3, 1, 2, 4]
 }

@@ -1,0 +1,66 @@
+// Counts and numbers the trains of each length and par, so that even a rare one is quick to draw.
+//
+// Each train comes from just one shorter train, by coupling on its last car. If that car's number
+// follows the end of a chain, it continues that chain. Any other number makes one chain more.
+import ./par { chains_in, laps_to_join, par }
+import ./train { Train, max_cars }
+
+pub fn count(size: Int, wanted: Int) -> Int {
+  var total = 0
+  for chains in 1..=size {
+    if laps_to_join(chains) == wanted { total += count_with_chains(size, chains) }
+  }
+
+  total
+}
+
+// Each index gives a different train.
+pub fn nth(size: Int, wanted: Int, index: Int) -> Train {
+  require size <= max_cars and 0 <= index < count(size, wanted)
+  claim result.cars.size == size and par(result) == wanted
+
+  var rest = index
+  for chains in 1..=size {
+    if laps_to_join(chains) != wanted { continue }
+    if rest < count_with_chains(size, chains) { return nth_with_chains(size, chains, rest) }
+    rest -= count_with_chains(size, chains)
+  }
+
+  panic("the index is below the count")
+}
+
+// These are the Eulerian numbers.
+fn count_with_chains(size: Int, chains: Int) -> Int {
+  if not (1 <= chains <= size) { return 0 }
+  if size == 1 { return 1 }
+  chains * count_with_chains(size - 1, chains)
+    + (size - chains + 1) * count_with_chains(size - 1, chains - 1)
+}
+
+fn nth_with_chains(size: Int, chains: Int, index: Int) -> Train {
+  require size <= max_cars and 0 <= index < count_with_chains(size, chains)
+  claim result.cars.size == size and chains_in(result) == chains
+
+  if size == 1 { return Train.of([1]) else panic("one car is a train") }
+
+  // Those whose last car continues a chain come first.
+  continued = chains * count_with_chains(size - 1, chains)
+  (chains_before, ways, rest) = if index < continued {
+    (chains, chains, index)
+  } else {
+    (chains - 1, size - chains + 1, index - continued)
+  }
+
+  shorter = nth_with_chains(size - 1, chains_before, rest / ways)
+  shorter.with_last_car(last_cars(shorter, chains)[rest % ways])
+}
+
+// The numbers that can be coupled on to make a train of this many chains.
+fn last_cars(shorter: Train, chains: Int) -> List<Int> {
+  var numbers = List<Int>()
+  for number in 1..=shorter.cars.size + 1 {
+    if chains_in(shorter.with_last_car(number)) == chains { numbers.push(number) }
+  }
+
+  numbers
+}
