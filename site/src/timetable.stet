@@ -1,6 +1,8 @@
 // The trains that there are to sort: ten with names, one for each day, and any other shuffle.
 import random
 import time
+import ./census
+import ./par { par }
 import ./train { Train, max_cars }
 
 part proofs/timetable
@@ -81,6 +83,7 @@ pub fn after(current: Train) -> Train? {
 pub type ShuffleSize = Int where 3 <= it <= max_cars
 
 pub fn shuffled(size: ShuffleSize, seed: Int, unlike: Train? = none) -> Train {
+  claim result.cars.size == size
   claim not result.is_sorted() and unlike != result
 
   var cars = List.filled_by(size, place => place + 1), rng = random.new(seed)
@@ -89,6 +92,35 @@ pub fn shuffled(size: ShuffleSize, seed: Int, unlike: Train? = none) -> Train {
     drawn = Train.of(cars) else panic("a shuffle loses no car")
     if not drawn.is_sorted() and unlike != drawn { return drawn }
   }
+}
+
+pub const max_par = 4
+
+pub type ShufflePar = Int where 1 <= it <= max_par
+
+// If there's no train to deal with the par that's wanted, this takes the highest lower par.
+pub fn shuffled_with_par(size: ShuffleSize, wanted: ShufflePar, seed: Int, unlike: Train) -> Train {
+  claim result.cars.size == size and 1 <= par(result) <= wanted
+  claim not result.is_sorted() and unlike != result
+
+  // No train that could have been dealt comes nearer to what was wanted.
+  claim every other: Train {
+    if other.cars.size == size and other != unlike and par(other) <= wanted {
+      par(other) <= par(result)
+    }
+  }
+
+  var dealt_par: Int = wanted, rng = random.new(seed)
+  while not can_deal(size, dealt_par, unlike) { dealt_par -= 1 }
+  loop {
+    drawn = census.nth(size, dealt_par, rng.below(census.count(size, dealt_par)))
+    if drawn != unlike { return drawn }
+  }
+}
+
+fn can_deal(size: ShuffleSize, wanted: Int, unlike: Train) -> Bool {
+  ruled_out = if unlike.cars.size == size and par(unlike) == wanted { 1 } else { 0 }
+  census.count(size, wanted) > ruled_out
 }
 
 pub fn daily(date: time.Date) -> Train { shuffled(10, date.day_number()) }
