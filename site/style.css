@@ -58,6 +58,9 @@ h1 { margin: 0 auto 0 0; font-size: 1.6rem; white-space: nowrap; }
   .tip { translate: 0 -1.6rem; }
 }
 
+/* A notice comes just as the player reaches for the big button, so it keeps clear of the controls. */
+main:has(#switch) .toasts { --toasts-inset: 3.6rem auto auto 1rem; }
+
 /* On a small screen a button shows just its icon, and keeps its words for screen readers. */
 @media (orientation: portrait), (max-width: 56rem), (max-height: 36rem) {
   main { gap: 0.25rem; padding: 0.4rem 0.6rem 0.6rem; }

@@ -29,5 +29,9 @@ strong { font: 700 1rem var(--font-heading); }
 small { color: var(--faded); font-size: 0.85rem; }
 .cars { grid-column: 1 / -1; display: flex; gap: 2px; }
 .cars i { width: 15px; height: 10px; border-radius: 3px; background: oklch(0.8 0.14 var(--hue)); }
-.shuffle { display: flex; align-items: center; gap: 1rem; }
-.shuffle label { flex: 1; }
+
+/* In a narrow cell Shuffle drops to a row of its own, so that the slider stays long enough to use. */
+.shuffle { display: flex; flex-wrap: wrap; gap: 0.6rem; }
+.shuffle label { align-content: space-between; }
+.shuffle label:first-child { flex: 99 1 6.5rem; min-width: 0; }
+.shuffle button { flex: auto; align-self: end; }

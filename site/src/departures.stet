@@ -7,10 +7,11 @@ import ./panel { Panel }
 import ./par { par }
 import ./saved
 import ./stars { Stars }
-import ./timetable { ShuffleSize }
+import ./timetable { ShufflePar, ShuffleSize, max_par }
 import ./train { Train, max_cars }
 
 var shuffle_size: ShuffleSize = 8
+var shuffle_par: ShufflePar? = none
 
 pub view Departures(on.close) {
   <Panel title="Pick a train" on.close={on.close()}>
@@ -34,9 +35,16 @@ pub view Departures(on.close) {
             value={edit @shuffle_size}
           />
         </label>
+        <label>
+          "Par"
+          <select value={edit @shuffle_par}>
+            <option value="">"Any"</option>
+            for choice in 1..=max_par { <option value={choice}>{choice}</option> }
+          </select>
+        </label>
         <button
           on.click={
-            dispatcher.send_shuffled(@shuffle_size)
+            dispatcher.send_shuffled(@shuffle_size, @shuffle_par)
             on.close()
           }
         >

@@ -4,8 +4,9 @@ import router
 import time
 import widgets/toasts
 import ./game
+import ./par { par }
 import ./saved
-import ./timetable { ShuffleSize }
+import ./timetable { ShufflePar, ShuffleSize }
 import ./train { Train }
 
 pub var today = local_date()
@@ -19,17 +20,45 @@ fn local_date() -> time.Date { time.date(Clock.now() + 1m * Window.utc_offset_mi
 
 pub fn check_date() { @today = local_date() }
 
-pub fn send(chosen: Train) {
+fn load(chosen: Train) {
+  give_par_notice.stop()
   game.load(chosen)
+}
+
+pub fn send(chosen: Train) {
+  load(chosen)
   if router.query("train") != timetable.code(chosen) {
     router.push("?train={timetable.code(chosen)}")
   }
 }
 
-pub fn send_shuffled(size: ShuffleSize) {
+// If no par is wanted, any will do.
+pub fn send_shuffled(size: ShuffleSize, wanted: ShufflePar?) {
+  claim send.calls.size == 1
   claim before send(chosen) { chosen != old game.current.start }
+  claim before send(chosen) { chosen.cars.size == size }
 
-  send(timetable.shuffled(size, Random.below(1 << 40), unlike: game.current.start))
+  // The train has the par that's wanted, or else a notice follows with the par that it has.
+  claim after send(chosen) returned _ {
+    if wanted is none or wanted == par(chosen) {
+      give_par_notice never called
+    } else {
+      give_par_notice(par(chosen)) called
+    }
+  }
+
+  (seed, in_yard) = (Random.below(1 << 40), game.current.start)
+  asked = wanted else return send(timetable.shuffled(size, seed, unlike: in_yard))
+  dealt = timetable.shuffled_with_par(size, asked, seed, in_yard)
+  send(dealt)
+  if par(dealt) != asked { give_par_notice(par(dealt)) }
+}
+
+// The notice has to go when its train does, and only a toast with a button can be taken back.
+action give_par_notice(dealt: Int) {
+  restart if running
+
+  _ = await toasts.show_with_button("Here's a train with par {dealt} instead.", "OK", duration: 5s)
 }
 
 pub fn send_next() {
@@ -37,14 +66,14 @@ pub fn send_next() {
 
   last = game.current.start
   if timetable.after(last) is some(next) { return send(next) }
-  send_shuffled(max(last.cars.size, 3))
+  send_shuffled(max(last.cars.size, 3), none)
 }
 
 task follow_address {
   restart on router.url
 
   linked = linked_train() else @home_train
-  if linked != game.current.start { game.load(linked) }
+  if linked != game.current.start { load(linked) }
 }
 
 fn linked_train() -> Train? {

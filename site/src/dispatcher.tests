@@ -1,0 +1,143 @@
+import test_tabs { BrowserTab, css, wait }
+import ./helpers { open_game, play_to_verdict, score, tiles }
+
+with test_tabs
+
+fn choose(tab: BrowserTab, size: Int, wanted: Str) {
+  tab.click("Trains")
+  tab.type("Cars to shuffle", "{size}")
+  tab.type("Par", wanted)
+}
+
+fn shuffle(tab: BrowserTab, size: Int, wanted: Str) {
+  choose(tab, size, wanted)
+  tab.click("Shuffle")
+}
+
+// Opens the board, and reads the number of cars and the par that are chosen there.
+fn choices(tab: BrowserTab) -> (Text, Text) {
+  tab.click("Trains")
+  chosen = (tab.value("Cars to shuffle"), tab.texts(css("option:checked")).join(""))
+  tab.click("Close")
+  chosen
+}
+
+fn notices(tab: BrowserTab) -> List<Text> {
+  tab.texts(css(".toast")).map(toast => Text(toast.cut_text("OK").0.trim()))
+}
+
+// The number of cars in the yard, the par on the scoreboard, and the notices.
+fn dealt(tab: BrowserTab) -> (Int, Text, List<Text>) {
+  (tab.count(css(".wagon")), score(tab)[1], notices(tab))
+}
+
+test "a long train can have par 1, and the choices last until a reload" {
+  set_time_limit(120s)
+  tab = open_game("/")
+  expect choices(tab) == ("8", "Any")
+  shuffle(tab, 12, "1")
+  expect dealt(tab) == (12, "1", []) and choices(tab) == ("12", "1")
+  order = tiles(tab)
+  tab.reload()
+  expect tiles(tab) == order and choices(tab) == ("8", "Any")
+  tab.click("Hint")
+  play_to_verdict(tab, [
+    tab.texts(css(".manifest [aria-pressed=true]")).filter_map(car => car.to_int()),
+  ])
+  expect tab.is_visible("You sorted 12 cars in 1 lap. It can't be done in fewer.")
+}
+
+test "a rare par is dealt every time" {
+  set_time_limit(120s)
+  tab = open_game("/")
+  shuffle(tab, 10, "4")
+  for _ in 0..20 {
+    expect dealt(tab) == (10, "4", [])
+    tab.click("Trains")
+    tab.click("Shuffle")
+  }
+}
+
+test "a par that's too high for the train is lowered, and a notice says so" {
+  tab = open_game("/")
+  shuffle(tab, 8, "4")
+  expect dealt(tab) == (8, "3", ["Here's a train with par 3 instead."])
+  expect choices(tab) == ("8", "4")
+  shuffle(tab, 4, "4")
+  expect dealt(tab) == (4, "2", ["Here's a train with par 2 instead."])
+  wait(6s)
+  expect notices(tab) == []
+}
+
+test "the only train with a par isn't dealt twice running, and the notice doesn't outlast its train" {
+  tab = open_game("/")
+  for _ in 0..2 {
+    shuffle(tab, 9, "4")
+    expect tiles(tab) == [9, 8, 7, 6, 5, 4, 3, 2, 1] and dealt(tab) == (9, "4", [])
+    shuffle(tab, 9, "4")
+    expect dealt(tab) == (9, "3", ["Here's a train with par 3 instead."])
+  }
+
+  tab.back()
+  expect dealt(tab) == (9, "4", [])
+}
+
+test "all eleven trains of four cars and par 1 come up" {
+  set_time_limit(120s)
+  tab = open_game("/")
+  shuffle(tab, 4, "1")
+  var seen = Set<List<Int>>()
+  for _ in 0..200 {
+    expect dealt(tab) == (4, "1", [])
+    if seen.add(tiles(tab)) and seen.size == 11 { break }
+    tab.click("Trains")
+    tab.click("Shuffle")
+  }
+
+  expect seen.size == 11
+}
+
+test "going back to Any deals any par, with no notice" {
+  set_time_limit(120s)
+  tab = open_game("/")
+  shuffle(tab, 4, "4")
+  var pars = Set<Text>()
+  for _ in 0..12 {
+    shuffle(tab, 4, "Any")
+    expect notices(tab) == []
+    _ = pars.add(score(tab)[1])
+  }
+
+  expect pars == Set.of(["1", "2"])
+}
+
+test "today's train is the same whatever par is chosen" {
+  tab = open_game("/")
+  choose(tab, 8, each("Any", "1", "2", "3", "4"))
+  tab.click(css(".departure", showing: "Today's Train"))
+  expect tiles(tab) == [2, 3, 4, 5, 8, 6, 1, 9, 7, 10]
+}
+
+test "the cars, the par and Shuffle fit a small window, and the notice covers no control" {
+  set_time_limit(120s)
+  (width, height) = each((320, 540), (568, 320), (1024, 768))
+  tab = open_game("/")
+  tab.resize(width, height)
+  tab.click("Trains")
+  expect not tab.overflows_horizontally(css("html"))
+    and not tab.overflows_horizontally(css(".panel"))
+  expect tab.bounding_box("Cars to shuffle").width >= 100.0
+  expect tab.texts(css("option")) == ["Any", "1", "2", "3", "4"]
+  tab.focus("Cars to shuffle")
+  for key in [
+    "end", "left", "left", "left", "left", "left", "tab", "down", "down", "down", "down", "tab",
+    "enter",
+  ] {
+    tab.press(key)
+  }
+
+  expect dealt(tab) == (7, "3", ["Here's a train with par 3 instead."])
+  notice = tab.bounding_box(css(".toast"))
+  expect not tab.bounding_boxes(css("main > header button, .play button"))
+    .any(box => box.overlaps(notice))
+}
