@@ -63,10 +63,14 @@ action give_par_notice(dealt: Int) {
 
 pub fn send_next() {
   claim before send(chosen) { chosen != old game.current.start }
+  claim before send_shuffled(size, wanted) {
+    size == max((old game.current.start).cars.size, 3) and wanted == par(old game.current.start)
+  }
 
   last = game.current.start
   if timetable.after(last) is some(next) { return send(next) }
-  send_shuffled(max(last.cars.size, 3), none)
+  played_par = ShufflePar.of(par(last)) else panic("a train in the yard is never sorted")
+  send_shuffled(max(last.cars.size, 3), played_par)
 }
 
 task follow_address {

@@ -1,5 +1,5 @@
 import test_tabs { BrowserTab, css, wait }
-import ./helpers { open_game, play_to_verdict, score, tiles }
+import ./helpers { open_game, pick, play_to_verdict, score, tiles }
 
 with test_tabs
 
@@ -140,4 +140,50 @@ test "the cars, the par and Shuffle fit a small window, and the notice covers no
   notice = tab.bounding_box(css(".toast"))
   expect not tab.bounding_boxes(css("main > header button, .play button"))
     .any(box => box.overlaps(notice))
+}
+
+fn leave_to_verdict(tab: BrowserTab) {
+  tab.set_frame_rate(4)
+  tab.press("space")
+  wait(150s)
+}
+
+test "the next train has the par of the last, whatever is chosen on the board" {
+  set_time_limit(120s)
+  tab = open_game("/")
+  choose(tab, 8, "1")
+  tab.click("Close")
+  pick(tab, "The Great Snarl")
+  leave_to_verdict(tab)
+  tab.click("Next train")
+  expect dealt(tab) == (12, "4", []) and choices(tab) == ("8", "1")
+}
+
+test "the next train goes by par and not by the laps taken, and has at least three cars" {
+  set_time_limit(120s)
+  plans: List<(Text, List<List<Int>>, Int)> = [
+    ("6-1-2-3-4-5", [[1], [1, 2, 3, 4, 5]], 6),
+    ("2-1", [[1]], 3),
+  ]
+  (code, plan, size) = plans[each(0..2)]
+  tab = open_game("/?train={code}")
+  play_to_verdict(tab, plan)
+  tab.click("Next train")
+  expect dealt(tab) == (size, "1", [])
+}
+
+test "after the only train with its par, the next has a lower one, and a notice" {
+  tab = open_game("/?train=5-4-3-2-1")
+  leave_to_verdict(tab)
+  tab.click("Next train")
+  expect dealt(tab) == (5, "2", ["Here's a train with par 2 instead."])
+}
+
+test "a named train is still followed by the next, whatever par is chosen" {
+  tab = open_game("/")
+  choose(tab, 8, "4")
+  tab.click(css(".departure", showing: "The Milk Run"))
+  play_to_verdict(tab, [[1, 2, 3]])
+  tab.click("Next train")
+  expect tiles(tab) == [3, 5, 1, 4, 2] and notices(tab) == []
 }
