@@ -1,5 +1,5 @@
 #!/usr/bin/env python3
-"""Measures the type in the built site's braids, in a window that's 360 px wide."""
+"""Measures the type in the built site's braids, in windows from 360 px wide up."""
 import itertools
 import sys
 import unittest
@@ -25,6 +25,14 @@ MEASURE_WORDS = """[...document.querySelectorAll('.braid text')].map(word => ({
   box: word.getBoundingClientRect().toJSON(),
 }))"""
 
+SMALLEST_TYPE = f"Math.min(...{MEASURE_WORDS}.map(word => word.size))"
+
+# The widths in the second row are on each side of a change in the page's layout.
+WINDOWS = [
+    (360, 640), (568, 320), (667, 375), (900, 500), (1024, 768), (1280, 900),
+    (544, 700), (545, 700), (896, 700), (897, 700),
+]
+
 
 def overlap(one, other):
     # A line's box has a little space above and below its letters.
@@ -33,9 +41,21 @@ def overlap(one, other):
     return across > 0 and down > 1
 
 
+def resize(tab, width, height, is_phone=True):
+    """A window that isn't a phone's gives up some of its width to a scroll bar."""
+    tab.call("Emulation.setDeviceMetricsOverride", width=width, height=height, deviceScaleFactor=2, mobile=is_phone)
+    tab.wait_until(f"innerWidth == {width}")
+
+
 def open_on_phone(tab, cars):
-    tab.call("Emulation.setDeviceMetricsOverride", width=360, height=640, deviceScaleFactor=2, mobile=True)
     tab.visit("/?train=" + "-".join(map(str, cars)))
+    resize(tab, 360, 640)
+
+
+def play_to_braid(tab, length):
+    open_on_phone(tab, [length, *range(1, length)])
+    tab.evaluate(PLAY_AT_ONCE)
+    tab.wait_until("document.querySelector('.braid')")
 
 
 class SmallPrint(unittest.TestCase):
@@ -53,16 +73,28 @@ class SmallPrint(unittest.TestCase):
             self.assertEqual(tab.evaluate(spill), 0)
         return {word["text"] for word in words}
 
+    def read_in_each_window(self, tab, frame):
+        for (width, height), is_phone in itertools.product(WINDOWS, [True, False]):
+            resize(tab, width, height, is_phone)
+            said = self.read_braid(tab, frame)
+        return said
+
     def test_a_braid_of_any_length_can_be_read(self):
         with open_tab() as tab:
             for length in [2, 3, 5, 8, 12]:
-                open_on_phone(tab, [length, *range(1, length)])
-                tab.evaluate(PLAY_AT_ONCE)
-                tab.wait_until("document.querySelector('.braid')")
-                said = self.read_braid(tab, ".sampler")
+                play_to_braid(tab, length)
+                said = self.read_in_each_window(tab, ".sampler")
 
             # The longest train shows the longest words.
             self.assertLessEqual({"Lap 10", "lost 1 lap", "lost 2 laps", "left", "right", "12"}, said)
+
+    def test_the_longest_braid_has_no_small_type_at_any_width(self):
+        with open_tab() as tab:
+            play_to_braid(tab, 12)
+            for width in range(360, 1200, 7):
+                resize(tab, width, 700, is_phone=False)
+                self.assertGreaterEqual(tab.evaluate(SMALLEST_TYPE), 11, width)
+                self.assertLessEqual(tab.evaluate("document.documentElement.scrollWidth"), width)
 
     def test_the_example_in_the_help_can_be_read(self):
         with open_tab() as tab:
@@ -71,7 +103,7 @@ class SmallPrint(unittest.TestCase):
             tab.wait_until("document.querySelector('details')")
             tab.evaluate("document.querySelector('details').open = true")
             tab.wait_until("document.getAnimations().length == 0")
-            self.assertIn("Lap 2", self.read_braid(tab, ".panel"))
+            self.assertIn("Lap 2", self.read_in_each_window(tab, ".panel"))
 
 
 unittest.main()

@@ -46,12 +46,19 @@ text { dominant-baseline: central; font-weight: 700; }
 .tracer button[aria-pressed="true"] { color: var(--ink); background: var(--color); }
 .journey { min-height: 1.5em; max-width: none; margin: 0.5rem 0 0; text-align: center; }
 
-/* The drawing shrinks to fit, so the type is sized as a share of its --width, which comes to over
-   11 px in a window of 360. Words that outgrow the drawing's margins reach into the padding. */
+/* The drawing shrinks to fit its loom. There 1em is the drawing's full --width, so the queries
+   below ask how far it has shrunk. On a phone, every braid counts as shrunk to under half. */
+.loom { container: loom / inline-size; font-size: calc(var(--width) * 1px); }
+
 @media (max-width: 34rem) {
+  .loom { font-size: 100rem; }
+}
+
+/* Here 12px type would show at under 11, so the words are enlarged, and reach into the padding. */
+@container loom (width < 0.92em) {
 
   .braid {
-    --type: max(12px, var(--width) * 0.045px);
+    --type: 22px;
     box-sizing: content-box;
     width: 85%;
     padding: 0 3.3% 0 11.7%;
@@ -62,9 +69,14 @@ text { dominant-baseline: central; font-weight: 700; }
   .bead text { font-size: max(25px, var(--type) * 0.96); letter-spacing: -0.04em; }
   .branch text { font-size: var(--type); text-transform: none; }
   .caption, .lost { text-anchor: end; }
-  .caption { font-size: max(20px, var(--type)); translate: 70px -30px; }
+  .caption { font-size: max(20px, var(--type)); translate: 70px -34px; }
   .lost { font-size: var(--type); translate: 70px -14px; }
   .slip > * { scale: 1.35; }
+}
+
+/* Below this the type is a share of --width: over 11 px in a window of 360 with a scroll bar. */
+@container loom (width < 0.6em) {
+  .braid { --type: max(12px, var(--width) * 0.047px); }
 }
 
 /* The threads are sewn in a lap at a time. */

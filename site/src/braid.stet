@@ -26,42 +26,43 @@ pub view Braid(start: Train, laps: [List<Int>]) {
     @chosen = if @chosen == car { none } else { car }
   }
 
-  <svg
-    class="braid"
-    viewBox="{-side_margin} {-margin} {@width} {row_height * @rows.size + 2 * margin}"
-    style.max-width="{@width * (if @rows.size < 3 { 13 } else { 10 }) / 10}px"
-    style.--width={@width}
-    role="img"
-    aria-label="A braid of {@size} cars through {wording.laps(@rows.size)}"
-  >
-    for index, row in @rows key index {
-      <g class="lap" transform="translate(0 {index * row_height})" style.--lap={index}>
-        <Backing row={row} number={index + 1}/>
-        // The threads that go left are drawn last, so they cross over those that go right.
-        for strand in row.strands.sorted_by(strand => strand.side == :left) {
-          <g
-            class="strand"
-            role="presentation"
-            class.dimmed={@traced is not none and @traced != strand.car}
-            data-car={strand.car}
-            style.--hue={paint.hue(strand.car, @size)}
-            on.click={choose(strand.car)}
-            on.pointerenter={@hovered = strand.car}
-            on.pointerleave={@hovered = none}
-          >
-            for layer in Layer.all {
-              <path class={layer.name} d={curve(strand)} pathLength="1"/>
-            }
-            if strand.is_slip { <Cross x={branch_x(strand)} y={branch_depth}/> }
-            <Bead car={strand.car} x={strand.from * spacing} y={0}/>
-            if index == @rows.size - 1 {
-              <Bead car={strand.car} x={strand.to * spacing} y={row_height}/>
-            }
-          </g>
-        }
-      </g>
-    }
-  </svg>
+  <div class="loom" style.--width={@width}>
+    <svg
+      class="braid"
+      viewBox="{-side_margin} {-margin} {@width} {row_height * @rows.size + 2 * margin}"
+      style.max-width="{@width * (if @rows.size < 3 { 13 } else { 10 }) / 10}px"
+      role="img"
+      aria-label="A braid of {@size} cars through {wording.laps(@rows.size)}"
+    >
+      for index, row in @rows key index {
+        <g class="lap" transform="translate(0 {index * row_height})" style.--lap={index}>
+          <Backing row={row} number={index + 1}/>
+          // The threads that go left are drawn last, so they cross over those that go right.
+          for strand in row.strands.sorted_by(strand => strand.side == :left) {
+            <g
+              class="strand"
+              role="presentation"
+              class.dimmed={@traced is not none and @traced != strand.car}
+              data-car={strand.car}
+              style.--hue={paint.hue(strand.car, @size)}
+              on.click={choose(strand.car)}
+              on.pointerenter={@hovered = strand.car}
+              on.pointerleave={@hovered = none}
+            >
+              for layer in Layer.all {
+                <path class={layer.name} d={curve(strand)} pathLength="1"/>
+              }
+              if strand.is_slip { <Cross x={branch_x(strand)} y={branch_depth}/> }
+              <Bead car={strand.car} x={strand.from * spacing} y={0}/>
+              if index == @rows.size - 1 {
+                <Bead car={strand.car} x={strand.to * spacing} y={row_height}/>
+              }
+            </g>
+          }
+        </g>
+      }
+    </svg>
+  </div>
   <div class="tracer" role="group" aria-label="Follow one car">
     <span>"Follow a car"</span>
     for car in 1..=@size {
