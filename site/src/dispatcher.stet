@@ -14,6 +14,9 @@ pub var today = local_date()
 // This is for an address that names no train. It's settled once, so that Back returns to it.
 var home_train = saved.scores.next_to_sort() else timetable.daily(local_date())
 
+// The train in the yard, if it was dealt in place of one with a higher par.
+var stand_in: Train? = none
+
 pub live service = timetable.service_for(game.current.start, @today)
 
 fn local_date() -> time.Date { time.date(Clock.now() + 1m * Window.utc_offset_minutes()) }
@@ -21,7 +24,7 @@ fn local_date() -> time.Date { time.date(Clock.now() + 1m * Window.utc_offset_mi
 pub fn check_date() { @today = local_date() }
 
 fn load(chosen: Train) {
-  give_par_notice.stop()
+  @stand_in = none
   game.load(chosen)
 }
 
@@ -34,31 +37,32 @@ pub fn send(chosen: Train) {
 
 // If no par is wanted, any will do.
 pub fn send_shuffled(size: ShuffleSize, wanted: ShufflePar?) {
-  claim send.calls.size == 1
   claim before send(chosen) { chosen != old game.current.start }
   claim before send(chosen) { chosen.cars.size == size }
+  claim send.calls.size == 1
 
-  // The train has the par that's wanted, or else a notice follows with the par that it has.
+  // The train has the par that's wanted, or else it's up for a notice.
   claim after send(chosen) returned _ {
-    if wanted is none or wanted == par(chosen) {
-      give_par_notice never called
-    } else {
-      give_par_notice(par(chosen)) called
-    }
+    if wanted is none or wanted == par(chosen) { @stand_in is none } else { @stand_in == chosen }
   }
 
   (seed, in_yard) = (Random.below(1 << 40), game.current.start)
-  asked = wanted else return send(timetable.shuffled(size, seed, unlike: in_yard))
-  dealt = timetable.shuffled_with_par(size, asked, seed, in_yard)
+  dealt = match wanted {
+    none => timetable.shuffled(size, seed, unlike: in_yard)
+    some(asked) => timetable.shuffled_with_par(size, asked, seed, in_yard)
+  }
+
   send(dealt)
-  if par(dealt) != asked { give_par_notice(par(dealt)) }
+  @stand_in = if wanted is none or wanted == par(dealt) { none } else { dealt }
 }
 
 // The notice has to go when its train does, and only a toast with a button can be taken back.
-action give_par_notice(dealt: Int) {
-  restart if running
+task give_par_notice {
+  restart on @stand_in
 
-  _ = await toasts.show_with_button("Here's a train with par {dealt} instead.", "OK", duration: 5s)
+  dealt = @stand_in else return
+  notice = "Here's a train with par {par(dealt)} instead."
+  _ = await toasts.show_with_button(notice, "OK", duration: 5s)
 }
 
 pub fn send_next() {

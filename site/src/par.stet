@@ -3,7 +3,7 @@
 // Count up through the cars' numbers, walking back along the train. Whenever the next number is
 // ahead of you, go to the front and start a new "chain". So 3 1 4 2 has the chains 1 2 and 3 4, and
 // a sorted train has just one. The best that a lap can do is to join the chains in pairs.
-import ./train { Train, is_in_order, zipped }
+import ./train { Train, is_in_order, renumbered, zipped }
 
 part proofs/par
 
@@ -129,6 +129,37 @@ pub proof fn one_car_costs_at_most_one_lap(before: Train, lefts: [Int], other: [
 
   lap_keeps_cars(before.cars, lefts)
   one_car_adds_a_short_walk(before.cars, lefts, other, car, before.cars.size)
+}
+
+// How many chains are wholly below this number.
+pub spec fn chains_ended(train: Train, number: Int) -> Int {
+  if number > train.cars.size {
+    breaks(train.cars, train.cars.size) + 1
+  } else {
+    breaks(train.cars, number)
+  }
+}
+
+// A car that's coupled on makes one chain more, unless a chain ends just below its number.
+pub proof fn coupling_adds_a_chain_or_none(shorter: Train, number: Int) {
+  require shorter.cars.size < train.max_cars and 1 <= number <= shorter.cars.size + 1
+
+  spec continued = chains_ended(shorter, number) - chains_ended(shorter, number - 1)
+  claim chains_in(shorter.with_last_car(number)) == chains_in(shorter) + 1 - continued
+  claim 0 <= continued <= 1
+
+  breaks_after_coupling(shorter.cars, number, shorter.cars.size + 1)
+}
+
+// Only the backward train has as many chains as cars.
+pub proof fn most_chains_means_backward(train: Train) {
+  require chains_in(train) == train.cars.size
+  claim every place in 0..train.cars.size { train.cars[place] == train.cars.size - place }
+
+  prove every place in 0..train.cars.size { train.cars[place] == train.cars.size - place } by {
+    lone_cars_run_backward(train.cars, train.cars.size - place, train.cars.size)
+    lone_cars_run_backward(train.cars, 1, train.cars.size - place)
+  }
 }
 
 pub spec fn laps_needed(cars: [Int]) -> Int { laps_to_join(breaks(cars, cars.size) + 1) }

@@ -2,7 +2,7 @@
 import random
 import time
 import ./census
-import ./par { par }
+import ./par { chains_in, most_chains_means_backward, only_a_sorted_train_needs_no_laps, par }
 import ./train { Train, max_cars }
 
 part proofs/timetable
@@ -111,14 +111,32 @@ pub fn shuffled_with_par(size: ShuffleSize, wanted: ShufflePar, seed: Int, unlik
   }
 
   var dealt_par: Int = wanted, rng = random.new(seed)
-  while not can_deal(size, dealt_par, unlike) { dealt_par -= 1 }
+  while not can_deal(size, dealt_par, unlike) {
+    invariant 1 <= dealt_par <= wanted
+    invariant every other: Train {
+      if other.cars.size == size and other != unlike { not (dealt_par < par(other) <= wanted) }
+    }
+
+    dealt_par -= 1
+  }
+
   loop {
     drawn = census.nth(size, dealt_par, rng.below(census.count(size, dealt_par)))
+    proof only_a_sorted_train_needs_no_laps(drawn)
     if drawn != unlike { return drawn }
   }
 }
 
 fn can_deal(size: ShuffleSize, wanted: Int, unlike: Train) -> Bool {
+  require wanted >= 1
+  claim if wanted == 1 { result }
+  claim every other: Train {
+    if other.cars.size == size and other != unlike and par(other) == wanted { result }
+  } by {
+    if chains_in(other) == other.cars.size { most_chains_means_backward(other) }
+    if chains_in(unlike) == unlike.cars.size { most_chains_means_backward(unlike) }
+  }
+
   ruled_out = if unlike.cars.size == size and par(unlike) == wanted { 1 } else { 0 }
   census.count(size, wanted) > ruled_out
 }

@@ -55,8 +55,19 @@ pub spec fn is_in_order(cars: [Int]) -> Bool {
 // Couples a car on at the back. To make room for its number, those from there up each gain one.
 pub fn Train.with_last_car(self, number: Int) -> Train {
   require @cars.size < max_cars and 1 <= number <= @cars.size + 1
+  claim result.cars == @cars.map(car => renumbered(car, number)) + [number]
 
-  Train { cars: @cars.map(car => if car < number { car } else { car + 1 }) + [number] }
+  cars = @cars.map(car => if car < number { car } else { car + 1 }) + [number]
+  prove every car in 1..=cars.size { cars.has(car) } by {
+    prove car == number or @cars.has(if car < number { car } else { car - 1 })
+  }
+
+  prove is_distinct(cars)
+  Train { cars }
+}
+
+pub spec fn renumbered(car: Int, added: Int) -> Int {
+  if car < added { car } else { car + 1 }
 }
 
 // The train that comes out of a lap in which the cars in `lefts` went left, and the rest right.

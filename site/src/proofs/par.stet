@@ -142,6 +142,17 @@ proof fn chain_spreads_out(cars: [Int], low: Int, high: Int) {
   }
 }
 
+// If every car starts a chain, the places go down at least as fast as the numbers go up.
+proof fn lone_cars_run_backward(cars: [Int], low: Int, high: Int) {
+  require is_train(cars) and 1 <= low <= high <= cars.size and breaks(cars, high) == high - 1
+  claim place_of(cars, low) - place_of(cars, high) >= high - low and breaks(cars, low) == low - 1
+
+  if low < high {
+    lone_cars_run_backward(cars, low, high - 1)
+    order_follows_places(cars, place_of(cars, high), place_of(cars, high - 1))
+  }
+}
+
 spec fn place_of(cars: [Int], car: Int) -> Int { cars.find(car) else cars.size }
 
 proof fn sorted_has_no_breaks(cars: [Int], car: Int) {
@@ -161,5 +172,41 @@ proof fn sorted_means_one_chain(cars: [Int]) {
       chain_spreads_out(cars, place + 1, cars.size)
       chain_spreads_out(cars, 1, place + 1)
     }
+  }
+}
+
+spec fn coupled(cars: [Int], number: Int) -> [Int] {
+  cars.map(car => renumbered(car, number)) + [number]
+}
+
+// The car that's coupled on is behind all the others, and they keep their order.
+proof fn order_after_coupling(cars: [Int], number: Int, a: Int, b: Int) {
+  require cars.has(a)
+
+  spec (longer, new_a) = (coupled(cars, number), renumbered(a, number))
+  claim comes_first(longer, new_a, renumbered(b, number)) == comes_first(cars, a, b)
+  claim comes_first(longer, new_a, number) and not comes_first(longer, number, new_a)
+
+  prove longer[1..] == coupled(cars[1..], number)
+  if cars[0] != a { order_after_coupling(cars[1..], number, a, b) }
+}
+
+proof fn breaks_after_coupling(cars: [Int], number: Int, car: Int) {
+  require is_train(cars) and 1 <= number <= cars.size + 1 and 1 <= car <= cars.size + 1
+  claim breaks(coupled(cars, number), car)
+    == if car < number {
+      breaks(cars, car)
+    } else if car == number or (number > 1 and comes_first(cars, number, number - 1)) {
+      breaks(cars, car - 1)
+    } else {
+      breaks(cars, car - 1) + 1
+    }
+
+  if car <= 1 { return }
+  breaks_after_coupling(cars, number, car - 1)
+  if car < number {
+    order_after_coupling(cars, number, car, car - 1)
+  } else {
+    order_after_coupling(cars, number, car - 1, car - 2)
   }
 }
