@@ -62,7 +62,7 @@ fn nth_with_chains(size: Int, chains: Int, index: Int) -> Train {
 
   shorter = nth_with_chains(size - 1, chains_before, rest / ways)
   numbers = last_cars(shorter, chains)
-  prove numbers.size == ways
+  prove numbers.size == ways  // So each of them is picked by just one remainder.
   shorter.with_last_car(numbers[rest % ways])
 }
 

@@ -157,7 +157,6 @@ pub proof fn most_chains_means_backward(train: Train) {
   claim every place in 0..train.cars.size { train.cars[place] == train.cars.size - place }
 
   prove every place in 0..train.cars.size { train.cars[place] == train.cars.size - place } by {
-    lone_cars_run_backward(train.cars, train.cars.size - place, train.cars.size)
     lone_cars_run_backward(train.cars, 1, train.cars.size - place)
   }
 }

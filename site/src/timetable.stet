@@ -111,14 +111,7 @@ pub fn shuffled_with_par(size: ShuffleSize, wanted: ShufflePar, seed: Int, unlik
   }
 
   var dealt_par: Int = wanted, rng = random.new(seed)
-  while not can_deal(size, dealt_par, unlike) {
-    invariant 1 <= dealt_par <= wanted
-    invariant every other: Train {
-      if other.cars.size == size and other != unlike { not (dealt_par < par(other) <= wanted) }
-    }
-
-    dealt_par -= 1
-  }
+  while not can_deal(size, dealt_par, unlike) { dealt_par -= 1 }
 
   loop {
     drawn = census.nth(size, dealt_par, rng.below(census.count(size, dealt_par)))

@@ -62,7 +62,6 @@ pub fn Train.with_last_car(self, number: Int) -> Train {
     prove car == number or @cars.has(if car < number { car } else { car - 1 })
   }
 
-  prove is_distinct(cars)
   Train { cars }
 }
 

@@ -187,7 +187,6 @@ proof fn order_after_coupling(cars: [Int], number: Int, a: Int, b: Int) {
   claim comes_first(longer, new_a, renumbered(b, number)) == comes_first(cars, a, b)
   claim comes_first(longer, new_a, number) and not comes_first(longer, number, new_a)
 
-  prove longer[1..] == coupled(cars[1..], number)
   if cars[0] != a { order_after_coupling(cars[1..], number, a, b) }
 }
 
