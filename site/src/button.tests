@@ -1,6 +1,6 @@
 // Taps that are made while another finger is on the screen.
 import test_tabs { BrowserTab, css, role, wait }
-import ./helpers { is_held, open_game }
+import ./helpers { coach, is_held, middle, open_game }
 
 with test_tabs
 
@@ -61,4 +61,154 @@ test "Resume doesn't pause a train that the other thumb resumed, and nor does a 
   tab.finger_move("Pause", -100.0, -100.0, finger: tapper)
   lift_both(tab, first)
   expect tab.is_visible("Sending right")
+}
+
+type Motion = waiting | rolling | paused
+
+table Control | selector: Str {
+  pause       | ".run-buttons button:first-child"
+  start_over  | ".run-buttons button:last-child"
+  tile        | "[aria-label='Chalk car 4']"
+  hint        | ".hint"
+  trains      | "main > header button:nth-of-type(1)"
+  help        | "main > header button:nth-of-type(2)"
+  sound       | "[aria-label=Sound]"
+}
+
+fn motion(tab: BrowserTab) -> Motion {
+  match tab.texts(css("#switch strong"))[0] {
+    "Press to start" => :waiting
+    "Press to go on" => :paused
+    else => :rolling
+  }
+}
+
+fn is_on(tab: BrowserTab, control: Control) -> Bool {
+  tab.attribute(css(control.selector), "aria-pressed") == "true"
+}
+
+// What a tap does to a train that the thumb has set rolling, by how it was when the finger landed.
+table after_tap(control: Control, at_landing: Motion) -> Motion {
+  :pause           | :rolling            => :paused
+  :start_over      | :rolling or :paused => :waiting
+  :trains or :help | _                   => :paused
+  _                | _                   => :rolling
+}
+
+test "any button does once what it said, whichever finger lands or lifts first" {
+  set_time_limit(180s)
+  (before, first_down) = (each(Motion.all), each(tapper, thumb))
+  tab = start_on_phone()
+  for control in Control.all {
+    for first_up in [tapper, thumb] {
+      tab.press("r")
+      if before != :waiting { tab.press("space") }
+      wait(200ms)
+      if before == :paused { tab.press("p") }
+      was_on = is_on(tab, control)
+      for finger in [first_down, tapper + thumb - first_down] {
+        // The finger goes by position, since a step refuses a disabled button.
+        target = if finger == tapper { control.selector } else { "#switch" }
+        (x, y) = middle(tab.bounding_box(css(target)))
+        tab.finger_down(css("main"), x, y, finger: finger)
+        wait(200ms)
+      }
+
+      lift_both(tab, first_up)
+      expect tab.count(role(:dialog)) == if control is :trains | :help { 1 } else { 0 }
+      tab.press("escape")
+      expect motion(tab) == after_tap(control, if first_down == tapper { before } else { :rolling })
+      expect is_on(tab, control) == (control is :tile | :hint | :sound and not was_on)
+    }
+  }
+}
+
+test "a button whose job a key has done since the press began doesn't undo it" {
+  set_time_limit(120s)
+  is_by_finger = each(true, false)
+  tab = start_on_phone()
+  for (button, key) in [("Pause", "p"), ("Resume", "p"), ("Hint", "h"), ("Hint", "h")] {
+    if is_by_finger {
+      tab.finger_down(button, 15.0, 15.0)
+    } else {
+      tab.hover(button)
+      tab.pointer_down()
+    }
+
+    tab.press(key)
+    done = tab.texts(css(".play"))
+    if is_by_finger { tab.finger_up() } else { tab.pointer_up() }
+    expect tab.texts(css(".play")) == done
+  }
+}
+
+test "a tap counts though its tile's car passes, or its button moves, before the finger lifts" {
+  set_time_limit(120s)
+  tab = start_on_phone()
+  tab.resize(1280, 800)
+  tab.finger_down("Chalk car 3", 15.0, 15.0, finger: tapper)
+  if each(true, false) {
+    tab.finger_down(css("#switch"), 100.0, 30.0, finger: thumb)
+    tab.finger_up(finger: thumb)
+  }
+
+  wait(3300ms)
+  expect tab.is_disabled("Chalk car 3")
+  tab.finger_up(finger: tapper)
+  expect tab.texts(css(".manifest [aria-pressed=true]")) == ["3"]
+
+  // "Pause" is shorter than "Resume", so Start over moves out from under this finger.
+  tab.press("p")
+  tab.finger_down("Start over", tab.bounding_box("Start over").width - 2.0, 15.0, finger: tapper)
+  tab.finger_down(css("#switch"), 100.0, 30.0, finger: thumb)
+  lift_both(tab, thumb)
+  expect motion(tab) == :waiting
+}
+
+test "Redo lap goes back just one lap when the thumb comes second" {
+  set_time_limit(120s)
+  tab = open_game("/?train=2-1")
+  tab.set_frame_rate(5)
+  tab.press("space")
+  wait(13s)
+  land_both(tab, "Redo lap")
+  lift_both(tab, each(tapper, thumb))
+  expect coach(tab).starts_with("Practice from lap 2.") and motion(tab) == :waiting
+}
+
+test "a thumb that's left where the switch was keeps no tap from the verdict or a dialog" {
+  set_time_limit(120s)
+  tab = open_game("/?train=2-1")
+  tab.set_frame_rate(5)
+  tab.press("space")
+  wait(3700ms)
+  tab.finger_down(css("#switch"), 100.0, 30.0, finger: thumb)
+  wait(7s)
+  for button in [
+    "Follow car 1",
+    "Copy a link",
+    "Next train",
+    "How to play",
+    "Close",
+    "Trains",
+    "Shuffle",
+    "Trains",
+    css(".departure", showing: "The Milk Run"),
+  ] {
+    before = tab.screen()
+    tab.finger_down(button, 15.0, 15.0, finger: tapper)
+    tab.finger_up(finger: tapper)
+    expect tab.screen() != before
+  }
+}
+
+test "a finger that has slid off a button keeps no hold from the switch" {
+  set_time_limit(120s)
+  tab = start_on_phone()
+  tab.finger_down("Pause", 15.0, 15.0, finger: tapper)
+  tab.finger_move("Pause", 15.0, -150.0, finger: tapper)
+  tab.finger_down(css("#switch"), 100.0, 30.0, finger: thumb)
+  expect is_held(tab)
+  lift_both(tab, tapper)
+  expect motion(tab) == :rolling
 }
