@@ -50,6 +50,9 @@ h1 { margin: 0 auto 0 0; font-size: 1.6rem; white-space: nowrap; }
   border-color: var(--thread);
 }
 
+/* Once a finger has begun to scroll, the browser reports no other, and the switch would be deaf. */
+main:has(#switch.rolling) { touch-action: none; }
+
 /* A tooltip stands above its button, and never keeps a press from what's under it. */
 .tip { pointer-events: none; }
 

@@ -11,6 +11,7 @@ import ./game
 import ./help { Help }
 import ./outcome { Outcome }
 import ./play { Play }
+import ./pointers
 import ./saved
 
 // A press or a release only counts once the train has caught up with it. No page test can check
@@ -70,7 +71,7 @@ fn key_down(event: KeyEvent) {
   shortcut = @listener.press(event, commands) else return
   if event.repeat { return }
   match shortcut {
-    :pause => game.toggle_pause()
+    :pause => game.set_paused(game.is_rolling)
     :start_over => game.start_over()
     :redo_lap => game.redo_lap()
     :hint => game.show_hint(not game.shows_hint)
@@ -79,7 +80,10 @@ fn key_down(event: KeyEvent) {
 
 view Page() {
   <main
-    on.mount={listen_for_switch_keys()}
+    on.mount={
+      listen_for_switch_keys()
+      pointers.listen()
+    }
     on.keydown={key_down(event)}
     on.pointerup={controls.lift(event)}
     on.pointercancel={controls.lift(event)}
@@ -92,7 +96,12 @@ view Page() {
       <Button on.press={open(:help)}>
         <Icon name={icons.book_open}/><span class="label">"How to play"</span>
       </Button>
-      <Button aria-label="Sound" aria-pressed={saved.has_sound} on.press={saved.toggle_sound()}>
+      <Button
+        aria-label="Sound"
+        aria-pressed={saved.has_sound}
+        is_on={saved.has_sound}
+        on.press={saved.set_sound(value)}
+      >
         <Icon name={if saved.has_sound { icons.volume_2 } else { icons.volume_x }}/>
       </Button>
     </header>

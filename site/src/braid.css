@@ -1,6 +1,6 @@
 .braid { display: block; width: 100%; margin: 0 auto 0.8rem; }
 text { dominant-baseline: central; font-weight: 700; }
-.strand, .tracer button { --color: oklch(0.8 0.14 var(--hue)); }
+.strand, .tracer :global(button) { --color: oklch(0.8 0.14 var(--hue)); }
 
 .strand { cursor: pointer; }
 .strand path { fill: none; transition: opacity 0.15s; }
@@ -32,7 +32,7 @@ text { dominant-baseline: central; font-weight: 700; }
 
 .tracer span { margin-right: 0.4rem; color: var(--faded); }
 
-.tracer button {
+.tracer :global(button) {
   width: 2rem;
   height: 2rem;
   min-height: 0;
@@ -43,7 +43,7 @@ text { dominant-baseline: central; font-weight: 700; }
   text-align: center;
 }
 
-.tracer button[aria-pressed="true"] { color: var(--ink); background: var(--color); }
+.tracer :global(button[aria-pressed="true"]) { color: var(--ink); background: var(--color); }
 .journey { min-height: 1.5em; max-width: none; margin: 0.5rem 0 0; text-align: center; }
 
 /* The drawing shrinks to fit its loom. There 1em is the drawing's full --width, so the queries

@@ -1,4 +1,5 @@
 // The braid, in which each car is a thread that runs down through every lap.
+import ./button { Button }
 import ./lap { Side }
 import ./paint
 import ./train { Train }
@@ -66,15 +67,15 @@ pub view Braid(start: Train, laps: [List<Int>]) {
   <div class="tracer" role="group" aria-label="Follow one car">
     <span>"Follow a car"</span>
     for car in 1..=@size {
-      <button
+      <Button
         class="plain"
         style.--hue={paint.hue(car, @size)}
         aria-label="Follow car {car}"
         aria-pressed={@chosen == car}
-        on.click={choose(car)}
+        on.press={choose(car)}
       >
         {car}
-      </button>
+      </Button>
     }
   </div>
   <p class="journey" role="status">

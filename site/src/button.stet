@@ -1,22 +1,59 @@
-// A button that also works while another finger holds the switch. A browser may send no click for
-// such a touch, so this acts as the finger lifts, and stops any click that would follow.
-import ./game
+// A button that works whatever else happens while it's being pressed.
+import ./pointers
 
-pub view Button(disabled: Bool = false, children: view(), on.press, ...button) {
-  var is_second_finger = false
+// A finger that moves less than this many pixels hasn't slid, even if it was just off the button.
+const wobble = 10.0
+
+// How the button was when a finger landed on it, or the mouse's button went down.
+data Landing { event: PointerEvent, was_disabled: Bool, was_on: Bool }
+
+// For a button that turns something on and off, `on.press` is given what the player asked for,
+// which is the opposite of `is_on` as it was when the press began.
+pub view Button(
+  disabled: Bool = false,
+  is_on: Bool = false,
+  children: view(),
+  on.press: Bool,
+  ...button,
+) {
+  var landing: Landing? = none
+  var skips_click = false
+
+  fn press(began: Landing) {
+    if not began.was_disabled { on.press(not began.was_on) }
+  }
+
+  // A browser sends no click if another finger has been down, or if the button has been disabled
+  // meanwhile. So then this acts as the finger lifts, and stops any click that would follow.
+  fn lift(event: PointerEvent) {
+    @skips_click = event.touch and (pointers.has_had_two_fingers or disabled)
+    if @skips_click and @landing is some(began) and began.ends_on_button(event) { press(began) }
+  }
+
+  // A click that's made by a key has no count, and no landing.
+  fn click(event: PointerEvent) {
+    if @landing.take() is some(began) and event.click_count > 0 {
+      press(began)
+    } else {
+      on.press(not is_on)
+    }
+  }
 
   <button
     ...
     disabled={disabled}
-    on.click={on.press()}
-    on.pointerdown={@is_second_finger = event.touch and game.is_held_by_finger}
-    on.pointerup={if @is_second_finger and not disabled and is_inside(event) { on.press() }}
-    on.touchend={if @is_second_finger { event.prevent_default() }}
+    on.pointerdown={@landing = Landing { event, was_disabled: disabled, was_on: is_on }}
+    on.pointerup={lift(event)}
+    on.touchend={if @skips_click { event.prevent_default() }}
+    on.click={click(event)}
   >
     children()
   </button>
 }
 
-fn is_inside(event: PointerEvent) -> Bool {
-  0.0 <= event.x <= event.width and 0.0 <= event.y <= event.height
+// This goes by where the button was, since starting the train can move it.
+fn Landing.ends_on_button(self, lift: PointerEvent) -> Bool {
+  (dx, dy) = (lift.client_x - @event.client_x, lift.client_y - @event.client_y)
+  is_inside = 0.0 <= @event.x + dx <= @event.width and 0.0 <= @event.y + dy <= @event.height
+  lift.id == @event.id and (is_inside or dx.hypot(dy) < wobble)
 }

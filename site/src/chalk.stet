@@ -20,8 +20,10 @@ pub live marks: List<Int> = if game.current.is_coming_home() {
 }
 
 // Changing one of the hint's marks makes the rest of them the player's own, for this run.
-pub fn toggle(car: Int) {
-  changed = if @marks.has(car) { @marks.filter(other => other != car) } else { @marks + [car] }
+pub fn set(car: Int, is_marked: Bool) {
+  if game.current.is_coming_home() { return }
+  others = @marks.filter(other => other != car)
+  changed = if is_marked { others + [car] } else { others }
   if game.current.had_hint {
     @hinted_marks_by_order[game.current.order] = changed
   } else {

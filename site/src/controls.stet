@@ -83,7 +83,7 @@ pub view RunButtons() {
   live is_fresh = not game.has_started and game.current.is_unaided()
 
   <div class="run-buttons">
-    <Button disabled={not game.has_started} on.press={game.toggle_pause()}>
+    <Button disabled={not game.has_started} is_on={@is_paused} on.press={game.set_paused(value)}>
       <Icon name={if @is_paused { icons.play } else { icons.pause }}/>
       <span class="label">
         if @is_paused { "Resume" } else { "Pause" }

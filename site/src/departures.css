@@ -34,4 +34,4 @@ small { color: var(--faded); font-size: 0.85rem; }
 .shuffle { display: flex; flex-wrap: wrap; gap: 0.6rem; }
 .shuffle label { align-content: space-between; }
 .shuffle label:first-child { flex: 99 1 6.5rem; min-width: 0; }
-.shuffle button { flex: auto; align-self: end; }
+.shuffle :global(button) { flex: auto; align-self: end; }

@@ -1,5 +1,6 @@
 // The board from which a train is picked.
 import icons { Icon }
+import ./button { Button }
 import ./dispatcher
 import ./game
 import ./paint
@@ -42,14 +43,14 @@ pub view Departures(on.close) {
             for choice in 1..=max_par { <option value={choice}>{choice}</option> }
           </select>
         </label>
-        <button
-          on.click={
+        <Button
+          on.press={
             dispatcher.send_shuffled(@shuffle_size, @shuffle_par)
             on.close()
           }
         >
           <Icon name={icons.shuffle}/>"Shuffle"
-        </button>
+        </Button>
       </li>
     </ul>
   </Panel>
@@ -57,10 +58,10 @@ pub view Departures(on.close) {
 
 view Departure(name: Str, listed: Train, on.pick) {
   <li>
-    <button
+    <Button
       class="plain departure"
       aria-current={if listed == game.current.start { "true" }}
-      on.click={
+      on.press={
         dispatcher.send(listed)
         on.pick()
       }
@@ -71,6 +72,6 @@ view Departure(name: Str, listed: Train, on.pick) {
         for car in listed.cars { <i style.--hue={paint.hue(car, listed.cars.size)}></i> }
       </span>
       <small>"{listed.cars.size} cars, par {par(listed)}"</small>
-    </button>
+    </Button>
   </li>
 }

@@ -22,7 +22,6 @@ pub var shows_hint = false
 var rolled_until: F64? = none
 
 pub live selected = if @hands.is_empty() { Side.right } else { Side.left }
-pub live is_held_by_finger = @hands.any(hand => hand is :finger(_))
 pub live has_started = @current.lap.elapsed > 0 or @current.lap.number > @current.first_lap
 
 // Whatever stops the train while it's crossing counts as a pause.
@@ -55,8 +54,8 @@ fn put_on(hand: Hand) {
 
 fn take_off(hand: Hand) { @hands.retain(other => other != hand) }
 
-pub fn toggle_pause() {
-  if @is_rolling { pause() } else { @is_rolling = @has_started and not @current.is_over() }
+pub fn set_paused(is_paused: Bool) {
+  if is_paused { pause() } else { @is_rolling = @has_started and not @current.is_over() }
 }
 
 fn pause() {

@@ -20,7 +20,8 @@ pub view Manifest() {
             aria-label="Chalk car {car}"
             aria-pressed={is_marked}
             disabled={taken is not none or game.current.is_coming_home()}
-            on.press={chalk.toggle(car)}
+            is_on={is_marked}
+            on.press={chalk.set(car, value)}
           >
             {car}
           </Button>
@@ -56,7 +57,8 @@ pub view HintButton() {
     data-tip-side="top"
     aria-pressed={game.shows_hint}
     disabled={game.current.is_coming_home()}
-    on.press={game.show_hint(not game.shows_hint)}
+    is_on={game.shows_hint}
+    on.press={game.show_hint(value)}
   >
     <Icon name={icons.lightbulb}/><span class="label">"Hint"</span>
   </Button>

@@ -22,7 +22,7 @@ h2 { margin: 0; font-size: 2.3rem; line-height: 1.1; outline: none; }
 .aided { margin: 0; color: var(--faded); }
 .summary { margin: 0; font-size: 1.1rem; }
 .choices { display: grid; gap: 0.5rem; margin-top: 0.6rem; }
-.choices > * { min-height: 2.5rem; font-size: 1rem; }
+.choices :global(button) { min-height: 2.5rem; font-size: 1rem; }
 
 .sampler {
   display: grid;
@@ -40,7 +40,7 @@ h2 { margin: 0; font-size: 2.3rem; line-height: 1.1; outline: none; }
 .slips li { color: #ffa79c; }
 
 .practice-buttons { display: flex; flex-wrap: wrap; justify-content: center; gap: 0.5rem; }
-.practice-buttons:has(button) { margin-top: 0.8rem; }
+.practice-buttons:not(:empty) { margin-top: 0.8rem; }
 
 @media (max-width: 56rem) {
   .outcome { grid-template-columns: minmax(0, 1fr); }

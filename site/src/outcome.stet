@@ -2,6 +2,7 @@
 import icons { Icon }
 import widgets/tabs
 import ./braid { Braid }
+import ./button { Button }
 import ./dispatcher
 import ./game
 import ./logbook { stars_for }
@@ -32,13 +33,13 @@ pub view Outcome() {
       }
       <p class="summary">{wording.summary(game.current)}</p>
       <div class="choices">
-        <button class.primary={@made_par} on.click={dispatcher.send_next()}>
+        <Button class.primary={@made_par} on.press={dispatcher.send_next()}>
           <Icon name={icons.arrow_right}/>"Next train"
-        </button>
-        <button class.primary={not @made_par} on.click={game.start_over()}>
+        </Button>
+        <Button class.primary={not @made_par} on.press={game.start_over()}>
           <Icon name={icons.rotate_ccw}/>"Try again"
-        </button>
-        <button on.click={dispatcher.copy_link()}><Icon name={icons.link}/>"Copy a link"</button>
+        </Button>
+        <Button on.press={dispatcher.copy_link()}><Icon name={icons.link}/>"Copy a link"</Button>
       </div>
     </section>
     <section class="sampler">
@@ -82,7 +83,7 @@ view Slips() {
 view PracticeButtons() {
   <div class="practice-buttons">
     for number in 2..=game.current.lap.number {
-      <button on.click={game.go_back(number)}>"Practice from lap {number}"</button>
+      <Button on.press={game.go_back(number)}>"Practice from lap {number}"</Button>
     }
   </div>
 }

@@ -1,5 +1,6 @@
 import icons { Icon }
 import widgets/dialog
+import ./button { Button }
 import ./controls
 
 // A dialog with a title and a button to close it.
@@ -12,7 +13,7 @@ pub view Panel(title: Str, children: view(), on.close) {
   >
     <header>
       <h2>{title}</h2>
-      <button aria-label="Close" on.click={on.close()}><Icon name={icons.x}/></button>
+      <Button aria-label="Close" on.press={on.close()}><Icon name={icons.x}/></Button>
     </header>
     children()
   </dialog.Dialog>

@@ -11,4 +11,4 @@ pub live has_sound = @sound_slot.value
 
 pub fn enter_score(run: Run) { @logbook_slot.change(it => it.enter(run)) }
 
-pub fn toggle_sound() { @sound_slot.set(not @has_sound) }
+pub fn set_sound(is_on: Bool) { @sound_slot.set(is_on) }
