@@ -1,5 +1,5 @@
 import test_tabs { BrowserTab, css, wait }
-import ./helpers { open_game, pick, play_to_verdict, score, tiles }
+import ./helpers { middle, open_game, pick, play_to_verdict, score, tiles }
 
 with test_tabs
 
@@ -186,4 +186,23 @@ test "a named train is still followed by the next, whatever par is chosen" {
   play_to_verdict(tab, [[1, 2, 3]])
   tab.click("Next train")
   expect tiles(tab) == [3, 5, 1, 4, 2] and notices(tab) == []
+}
+
+test "a hold on the yard where a notice lay sends the first car left" {
+  set_time_limit(120s)
+  tab = open_game("/")
+  tab.resize(390, 664)
+  tab.set_frame_rate(10)
+  shuffle(tab, 8, "4")
+  expect notices(tab) == ["Here's a train with par 3 instead."]
+  (x, y) = middle(tab.bounding_box(css(".toast span")))
+  wait(1s)
+  tab.tap(css("#switch"))
+  wait(3s)
+  tab.finger_down(css("main"), x, y)
+  wait(600ms)
+  tab.finger_up()
+  expect tab.texts(css(".manifest .tag")) == ["left"]
+  tab.tap("Pause")
+  expect notices(tab) == []
 }
