@@ -6,15 +6,11 @@ import unittest
 
 sys.dont_write_bytecode = True
 from chromium import open_tab
+from player import switch_says
 
 LONG_TRAIN = "/?train=10-7-12-6-2-5-4-9-3-11-8-1"
 MOUSE_BITS = {"left": 1, "right": 2, "middle": 4}
 SWITCH_PITCH = 110
-
-
-def switch_says(tab):
-    tab.evaluate("new Promise(done => requestAnimationFrame(() => requestAnimationFrame(done)))")
-    return tab.evaluate("document.querySelector('#switch strong').textContent")
 
 
 def work_mouse(tab, selector, buttons):

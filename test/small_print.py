@@ -6,18 +6,7 @@ import unittest
 
 sys.dont_write_bytecode = True
 from chromium import open_tab
-
-# Each frame comes at once and counts for 250 ms, and Space is held for three frames in seven.
-PLAY_AT_ONCE = """
-  let frame = 0
-  window.cancelAnimationFrame = clearTimeout
-  window.requestAnimationFrame = callback => setTimeout(() => {
-    frame += 1
-    dispatchEvent(new KeyboardEvent(frame % 7 < 3 ? 'keydown' : 'keyup', { key: ' ' }))
-    callback(performance.timeOrigin + 250 * frame)
-  })
-  dispatchEvent(new KeyboardEvent('keydown', { key: ' ' }))
-"""
+from player import play_to_verdict, resize
 
 MEASURE_WORDS = """[...document.querySelectorAll('.braid text')].map(word => ({
   text: word.textContent,
@@ -41,12 +30,6 @@ def overlap(one, other):
     return across > 0 and down > 1
 
 
-def resize(tab, width, height, is_phone=True):
-    """A window that isn't a phone's gives up some of its width to a scroll bar."""
-    tab.call("Emulation.setDeviceMetricsOverride", width=width, height=height, deviceScaleFactor=2, mobile=is_phone)
-    tab.wait_until(f"innerWidth == {width}")
-
-
 def open_on_phone(tab, cars):
     tab.visit("/?train=" + "-".join(map(str, cars)))
     resize(tab, 360, 640)
@@ -54,8 +37,7 @@ def open_on_phone(tab, cars):
 
 def play_to_braid(tab, length):
     open_on_phone(tab, [length, *range(1, length)])
-    tab.evaluate(PLAY_AT_ONCE)
-    tab.wait_until("document.querySelector('.braid')")
+    play_to_verdict(tab)
 
 
 class SmallPrint(unittest.TestCase):
