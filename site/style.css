@@ -64,6 +64,9 @@ main:has(#switch.rolling) { touch-action: none; }
 /* A notice comes just as the player reaches for the big button, so it keeps clear of the controls. */
 main:has(#switch) .toasts { --toasts-inset: 3.6rem auto auto 1rem; }
 
+/* No notice keeps a press from a rolling train. Those in #notices are Stet's own. */
+body:has(#switch.rolling) :is(.toasts, #notices) { display: none; }
+
 /* On a small screen a button shows just its icon, and keeps its words for screen readers. */
 @media (orientation: portrait), (max-width: 56rem), (max-height: 36rem) {
   main { gap: 0.25rem; padding: 0.4rem 0.6rem 0.6rem; }

@@ -1,5 +1,6 @@
 import browser
 import icons { Icon }
+import notices
 import widgets/shortcuts { Command }
 import widgets/toasts
 import widgets/tooltips
@@ -76,6 +77,17 @@ fn key_down(event: KeyEvent) {
     :redo_lap => game.redo_lap()
     :hint => game.show_hint(not game.shows_hint)
   }
+}
+
+// The style sheet hides any that come while the train rolls, until it stops.
+task put_notices_away {
+  run while game.is_rolling
+
+  for notice in notices.all { notice.choose(:dismiss) }
+
+  // A toast can't be taken back, except by its own button.
+  dismiss = ".toast-dismiss"
+  for index in reverse 0..Window.find(dismiss, "").size { Window.click_match(dismiss, index) }
 }
 
 view Page() {
