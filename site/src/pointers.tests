@@ -1,0 +1,35 @@
+// The second half of a double click or a double tap.
+import test_tabs { BrowserTab, css, wait }
+import ./helpers { middle, open_game, play_to_verdict }
+
+with test_tabs
+
+fn click_at(tab: BrowserTab, spot: (F64, F64)) {
+  tab.point_at(css("main"), spot.0, spot.1)
+  tab.pointer_down()
+  tab.pointer_up()
+}
+
+type Sequel = third_click | space | big_button
+
+test "a double click on Next train leaves the train waiting for another press" {
+  set_time_limit(120s)
+  tab = open_game("/")
+  play_to_verdict(tab, [[1, 2]])
+  spot = middle(tab.bounding_box("Next train"))
+  click_at(tab, spot)
+  wait(150ms)
+  match each(Sequel.all) {
+    :third_click => {
+      click_at(tab, spot)
+      expect tab.texts(css(".patch h2")) == ["The Milk Run"] and tab.is_visible("Press to start")
+      expect tab.count(css(".play [aria-pressed=true]")) == 0
+      wait(450ms)
+      click_at(tab, spot)
+    }
+    :space => tab.press("space")
+    :big_button => tab.click(css("#switch"))
+  }
+
+  expect tab.is_visible("Sending right")
+}
