@@ -1,6 +1,6 @@
 // The second half of a double click or a double tap.
 import test_tabs { BrowserTab, css, wait }
-import ./helpers { middle, open_game, play_to_verdict }
+import ./helpers { middle, open_game, play_lap, play_laps, play_to_verdict, score }
 
 with test_tabs
 
@@ -32,4 +32,19 @@ test "a double click on Next train leaves the train waiting for another press" {
   }
 
   expect tab.is_visible("Sending right")
+}
+
+test "two quick clicks on Redo lap still go back twice" {
+  set_time_limit(120s)
+  tab = open_game("/?train=2-1")
+  tab.resize(390, 800)
+  play_laps(tab, [[], []])
+  wait(5600ms)
+  play_lap(tab, [2], [])
+  spot = middle(tab.bounding_box("Redo lap"))
+  for lap in ["3", "2"] {
+    click_at(tab, spot)
+    expect score(tab)[0] == lap and tab.is_visible("Press to start")
+    wait(150ms)
+  }
 }
