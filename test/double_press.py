@@ -122,6 +122,14 @@ class DoublePress(unittest.TestCase):
         activate(self.tab, "Hint")
         self.assertEqual(self.tab.evaluate("document.querySelector('.hint').ariaPressed"), "true")
 
+    def test_a_dialog_that_a_key_opens_afterward_can_be_clicked(self):
+        self.offer("Shuffle")
+        self.press_where_it_is("Shuffle", "mouse")
+        self.press_again("mouse")
+        activate(self.tab, "Trains")
+        self.press_where_it_is("2. The Milk Run", "mouse")
+        self.assertEqual(self.tab.evaluate("location.search"), "?train=4-1-5-2-6-7-3")
+
     def test_once_the_train_rolls_a_hold_on_that_spot_works_the_switch(self):
         for device, down, up in [("Mouse", "mousePressed", "mouseReleased"), ("Touch", "touchStart", "touchEnd")]:
             with self.subTest(device):

@@ -97,6 +97,7 @@ view Page() {
       pointers.listen()
     }
     on.keydown={key_down(event)}
+    on.pointerdown={pointers.judge(event)}
     on.pointerup={controls.lift(event)}
     on.pointercancel={controls.lift(event)}
   >

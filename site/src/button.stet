@@ -9,25 +9,35 @@ data Landing { event: PointerEvent, was_disabled: Bool, was_on: Bool }
 
 // For a button that turns something on and off, `on.press` is given what the player asked for,
 // which is the opposite of `is_on` as it was when the press began.
+//
+// One that `brings_new_run` goes away and leaves the game under the pointer, so the second half of
+// a double press on it is ignored.
 pub view Button(
   disabled: Bool = false,
   is_on: Bool = false,
+  brings_new_run: Bool = false,
   children: view(),
   on.press: Bool,
   ...button,
 ) {
   var landing: Landing? = none
+  var last_lift = PointerEvent {}
   var skips_click = false
 
   fn press(began: Landing) {
-    if not began.was_disabled { on.press(not began.was_on) }
+    if began.was_disabled { return }
+    if brings_new_run { pointers.note_new_run(@last_lift) }
+    on.press(not began.was_on)
   }
 
   // A browser sends no click if another finger has been down, or if the button has been disabled
   // meanwhile. So then this acts as the finger lifts, and stops any click that would follow.
   fn lift(event: PointerEvent) {
+    @last_lift = event
     @skips_click = event.touch and (pointers.has_had_two_fingers or disabled)
-    if @skips_click and @landing is some(began) and began.ends_on_button(event) { press(began) }
+    if not @skips_click { return }
+    began = @landing else return
+    if began.ends_on_button(event) and not pointers.is_second_half(began.event) { press(began) }
   }
 
   // A click that's made by a key has no count, and no landing.
@@ -55,5 +65,5 @@ pub view Button(
 fn Landing.ends_on_button(self, lift: PointerEvent) -> Bool {
   (dx, dy) = (lift.client_x - @event.client_x, lift.client_y - @event.client_y)
   is_inside = 0.0 <= @event.x + dx <= @event.width and 0.0 <= @event.y + dy <= @event.height
-  lift.id == @event.id and (is_inside or dx.hypot(dy) < wobble)
+  lift.id == @event.id and (is_inside or pointers.distance(@event, lift) < wobble)
 }

@@ -2,6 +2,7 @@
 import icons { Icon }
 import ./button { Button }
 import ./game { Hand }
+import ./pointers
 
 fn hand_of(event: PointerEvent) -> Hand {
   if event.touch or event.pen { :finger(event.id) } else { :mouse }
@@ -18,7 +19,7 @@ pub fn press(event: PointerEvent) {
 pub fn put_finger_down(event: PointerEvent) {
   if hand_of(event) == :mouse { return }
   event.prevent_default()
-  press(event)
+  if game.is_rolling or not pointers.is_second_half(event) { press(event) }
 }
 
 pub fn lift(event: PointerEvent) {

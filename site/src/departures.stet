@@ -44,6 +44,7 @@ pub view Departures(on.close) {
           </select>
         </label>
         <Button
+          brings_new_run
           on.press={
             dispatcher.send_shuffled(@shuffle_size, @shuffle_par)
             on.close()
@@ -61,6 +62,7 @@ view Departure(name: Str, listed: Train, on.pick) {
     <Button
       class="plain departure"
       aria-current={if listed == game.current.start { "true" }}
+      brings_new_run
       on.press={
         dispatcher.send(listed)
         on.pick()

@@ -1,6 +1,6 @@
 import test_tabs { BrowserTab, css, wait }
 import time
-import ./helpers { is_held, open_game, pick, play_lap, score }
+import ./helpers { is_held, open_game, pick, play_lap, score, wait_out_double_press }
 
 with test_tabs
 
@@ -156,6 +156,7 @@ test "a shuffle isn't the train that's in the yard" {
     tab.click("Trains")
     tab.type("Cars to shuffle", "3")
     tab.click("Shuffle")
+    wait_out_double_press()
     expect cars(tab) != before
   }
 }

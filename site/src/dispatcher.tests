@@ -1,5 +1,5 @@
 import test_tabs { BrowserTab, css, wait }
-import ./helpers { middle, open_game, pick, play_to_verdict, score, tiles }
+import ./helpers { middle, open_game, pick, play_to_verdict, score, tiles, wait_out_double_press }
 
 with test_tabs
 
@@ -12,6 +12,13 @@ fn choose(tab: BrowserTab, size: Int, wanted: Str) {
 fn shuffle(tab: BrowserTab, size: Int, wanted: Str) {
   choose(tab, size, wanted)
   tab.click("Shuffle")
+  wait_out_double_press()
+}
+
+fn shuffle_again(tab: BrowserTab) {
+  tab.click("Trains")
+  tab.click("Shuffle")
+  wait_out_double_press()
 }
 
 // Opens the board, and reads the number of cars and the par that are chosen there.
@@ -53,8 +60,7 @@ test "a rare par is dealt every time" {
   shuffle(tab, 10, "4")
   for _ in 0..20 {
     expect dealt(tab) == (10, "4", [])
-    tab.click("Trains")
-    tab.click("Shuffle")
+    shuffle_again(tab)
   }
 }
 
@@ -90,8 +96,7 @@ test "all eleven trains of four cars and par 1 come up" {
   for _ in 0..200 {
     expect dealt(tab) == (4, "1", [])
     if seen.add(tiles(tab)) and seen.size == 11 { break }
-    tab.click("Trains")
-    tab.click("Shuffle")
+    shuffle_again(tab)
   }
 
   expect seen.size == 11
@@ -156,6 +161,7 @@ test "the next train has the par of the last, whatever is chosen on the board" {
   pick(tab, "The Great Snarl")
   leave_to_verdict(tab)
   tab.click("Next train")
+  wait_out_double_press()
   expect dealt(tab) == (12, "4", []) and choices(tab) == ("8", "1")
 }
 

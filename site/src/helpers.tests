@@ -19,9 +19,13 @@ pub fn set_switch(tab: BrowserTab, is_left: Bool) {
   if is_left { tab.key_down("space") } else { tab.key_up("space") }
 }
 
+// Any sooner, the page would ask where the next click is, which moves the test to a real browser.
+pub fn wait_out_double_press() { wait(501ms) }
+
 pub fn pick(tab: BrowserTab, title: Str) {
   tab.click("Trains")
   tab.click(css(".departure", showing: title))
+  wait_out_double_press()
 }
 
 pub fn middle(box: BoundingBox) -> (F64, F64) {

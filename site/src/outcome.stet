@@ -33,10 +33,10 @@ pub view Outcome() {
       }
       <p class="summary">{wording.summary(game.current)}</p>
       <div class="choices">
-        <Button class.primary={@made_par} on.press={dispatcher.send_next()}>
+        <Button class.primary={@made_par} brings_new_run on.press={dispatcher.send_next()}>
           <Icon name={icons.arrow_right}/>"Next train"
         </Button>
-        <Button class.primary={not @made_par} on.press={game.start_over()}>
+        <Button class.primary={not @made_par} brings_new_run on.press={game.start_over()}>
           <Icon name={icons.rotate_ccw}/>"Try again"
         </Button>
         <Button on.press={dispatcher.copy_link()}><Icon name={icons.link}/>"Copy a link"</Button>
@@ -83,7 +83,7 @@ view Slips() {
 view PracticeButtons() {
   <div class="practice-buttons">
     for number in 2..=game.current.lap.number {
-      <Button on.press={game.go_back(number)}>"Practice from lap {number}"</Button>
+      <Button brings_new_run on.press={game.go_back(number)}>"Practice from lap {number}"</Button>
     }
   </div>
 }
