@@ -23,7 +23,10 @@ def play_to_verdict(tab):
 def resize(tab, width, height, is_phone=True):
     """A window that isn't a phone's gives up some of its width to a scroll bar."""
     tab.call("Emulation.setDeviceMetricsOverride", width=width, height=height, deviceScaleFactor=2, mobile=is_phone)
-    tab.wait_until(f"innerWidth == {width}")
+
+    # A phone's innerWidth grows if the page is too wide for it, but a media query's doesn't.
+    tab.wait_until(f"matchMedia('(width: {width}px) and (height: {height}px)').matches")
+    settle(tab)
 
 
 def settle(tab):
