@@ -6,10 +6,22 @@ import unittest
 
 sys.dont_write_bytecode = True
 from chromium import open_tab
-from player import activate, play_to_verdict, resize
+from player import activate, play_to_verdict, resize, settle
 
 GREAT_SNARL = "/?train=10-7-12-6-2-5-4-9-3-11-8-1"
 PHONES = [(360, 640), (390, 664), (667, 375)]
+
+# The smallest, some common ones, and those on each side of a change in the layout or in the type.
+WINDOWS = PHONES + [
+    (320, 540), (540, 320), (412, 915), (540, 639), (540, 960), (545, 700), (700, 700), (820, 1180),
+    (844, 390), (701, 700), (896, 800), (897, 577), (897, 800), (1120, 800), (1280, 576), (1280, 800),
+    (1366, 768), (1920, 700), (1920, 960),
+]
+
+TYPE_SIZES = """[...document.querySelectorAll('main *')]
+  .filter(it => [...it.childNodes].some(node => node.nodeType == Node.TEXT_NODE && node.data.trim()))
+  .filter(it => !it.closest('svg'))
+  .map(it => [it.textContent, parseFloat(getComputedStyle(it).fontSize)])"""
 
 SMALLEST_IN_BRAID = """Math.min(...[...document.querySelectorAll('.braid text')]
   .map(word => parseFloat(getComputedStyle(word).fontSize) * word.getScreenCTM().a))"""
@@ -51,6 +63,15 @@ def visit_each_screen(tab):
 
 
 class LargeFonts(unittest.TestCase):
+    def expect_fit(self, tab, screen, width, height):
+        self.assertFalse(scrolls_sideways(tab, width))
+        if screen == "yard":
+            self.assertEqual(out_of_view(tab, width, height), [])
+        if screen == "verdict":
+            self.assertEqual(tab.evaluate("document.querySelectorAll('.lap').length"), 10)
+        if screen in ["verdict", "How to play"] and width >= 360:
+            self.assertGreaterEqual(tab.evaluate(SMALLEST_IN_BRAID), 11)
+
     def test_the_game_fits_a_phone(self):
         with open_tab() as tab:
             for screen in visit_each_screen(tab):
@@ -58,12 +79,22 @@ class LargeFonts(unittest.TestCase):
                     with self.subTest(screen, font=font, width=width):
                         set_font(tab, font)
                         resize(tab, width, height)
-                        self.assertFalse(scrolls_sideways(tab, width))
-                        if screen == "yard":
-                            self.assertEqual(out_of_view(tab, width, height), [])
-                        if screen == "verdict":
-                            self.assertEqual(tab.evaluate("document.querySelectorAll('.lap').length"), 10)
-                            self.assertGreaterEqual(tab.evaluate(SMALLEST_IN_BRAID), 11)
+                        self.expect_fit(tab, screen, width, height)
+
+    def test_every_screen_fits_every_window_and_no_type_shrinks(self):
+        with open_tab() as tab:
+            for screen in visit_each_screen(tab):
+                for index, (width, height) in enumerate(WINDOWS):
+                    set_font(tab, 16)
+                    resize(tab, width, height, is_phone=False)
+                    usual = tab.evaluate(TYPE_SIZES)
+                    for font in [17 + index % 7, 24]:
+                        with self.subTest(screen, font=font, width=width, height=height):
+                            set_font(tab, font)
+                            settle(tab)
+                            self.expect_fit(tab, screen, width, height)
+                            for (text, size), (_, least) in zip(tab.evaluate(TYPE_SIZES), usual, strict=True):
+                                self.assertGreaterEqual(size, least - 0.01, text)
 
     def test_type_grows_where_there_is_room(self):
         with open_tab() as tab:
