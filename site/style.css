@@ -14,6 +14,14 @@
   --font-heading: Rockwell, "Roboto Slab", "Bookman Old Style", Georgia, "DejaVu Serif", serif;
 }
 
+/* A larger font that's chosen in the browser is held back until the window is --rems-across wide
+   and 40rem tall, but never below 16px. A media query's rem isn't held back, so those are in px.
+   So is the room round the yard and the braid, which would otherwise shrink as the type grew. */
+:root {
+  --rems-across: 56;
+  font-size: min(1rem, max(16px, min(100vw / var(--rems-across), 100svh / 40)));
+}
+
 /* A twill, worn paler in the middle. */
 body {
   color: var(--cream);
@@ -27,11 +35,11 @@ body {
 main {
   display: grid;
   grid-template: auto 1fr / minmax(0, 1fr);
-  gap: 0.5rem;
+  gap: 8px;
   max-width: 100rem;
   min-height: 100dvh;
   margin: auto;
-  padding: 0.7rem 1.5rem 1.2rem;
+  padding: 11.2px 24px 19.2px;
   outline: none;
 }
 
@@ -40,7 +48,7 @@ h1, h2 { font-family: var(--font-heading); }
 h1 { margin: 0 auto 0 0; font-size: 1.6rem; white-space: nowrap; }
 
 :is(button, .button):not(.plain, .primary, [role="tab"]) {
-  min-height: 2.5rem;
+  min-height: 40px;
   border: 1px solid #ffffff38;
   color: var(--cream);
   background: #0b142680;
@@ -68,8 +76,13 @@ main:has(#switch) .toasts { --toasts-inset: 3.6rem auto auto 1rem; }
 body:has(#switch.rolling) :is(.toasts, #notices) { display: none; }
 
 /* On a small screen a button shows just its icon, and keeps its words for screen readers. */
-@media (orientation: portrait), (max-width: 56rem), (max-height: 36rem) {
-  main { gap: 0.25rem; padding: 0.4rem 0.6rem 0.6rem; }
+@media (orientation: portrait), (max-width: 896px), (max-height: 576px) {
+  :root { --rems-across: 44; }
+  main { gap: 4px; padding: 6.4px 9.6px 9.6px; }
   h1 { font-size: clamp(1rem, 5.4vw, 1.4rem); }
   .label { position: absolute; width: 1px; height: 1px; overflow: hidden; clip-path: inset(50%); }
+}
+
+@media (orientation: portrait) {
+  :root { --rems-across: 22.5; }
 }

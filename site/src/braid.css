@@ -50,7 +50,7 @@ text { dominant-baseline: central; font-weight: 700; }
    below ask how far it has shrunk. On a phone, every braid counts as shrunk to under half. */
 .loom { container: loom / inline-size; font-size: calc(var(--width) * 1px); }
 
-@media (max-width: 34rem) {
+@media (max-width: 544px) {
   .loom { font-size: 100rem; }
 }
 

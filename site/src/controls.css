@@ -4,7 +4,7 @@
   display: grid;
   place-content: center;
   gap: 0.1rem;
-  height: 5.2rem;
+  height: 83.2px;
   margin-bottom: 6px;
   border-radius: 2.6rem;
   color: var(--ink);
@@ -25,7 +25,7 @@
   box-shadow: 0 1px 0 #0008;
 }
 
-strong { font: 700 1.45rem/1.2 var(--font-heading); }
+strong { font: 700 min(1.45rem, 30px)/1.2 var(--font-heading); }
 
 .key {
   margin-left: 0.6em;
@@ -38,17 +38,17 @@ strong { font: 700 1.45rem/1.2 var(--font-heading); }
 .redo { grid-area: redo; }
 .run-buttons { grid-area: buttons; display: flex; gap: 0.5rem; }
 
-@media (hover: none), (orientation: landscape) and (max-width: 30rem) {
+@media (hover: none), (orientation: landscape) and (max-width: 480px) {
   .key { display: none; }
 }
 
 @media (orientation: portrait) {
-  .switch-button { height: 4.6rem; }
+  .switch-button { height: 73.6px; }
   .run-buttons :global(button) { flex: 1; min-width: 0; }
   .redo .label { position: static; width: auto; height: auto; clip-path: none; }
 }
 
-@media (max-height: 36rem) {
+@media (max-height: 576px) {
   .switch-button { height: 3.2rem; }
   strong { font-size: 1.1rem; }
 }

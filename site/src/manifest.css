@@ -73,6 +73,6 @@ li { position: relative; display: grid; grid-template-rows: 2.6em 1.4em; justify
   .preview b { display: block; }
 }
 
-@media (orientation: landscape) and (max-height: 36rem) {
+@media (orientation: landscape) and (max-height: 576px) {
   .manifest { font-size: 0.7rem; }
 }

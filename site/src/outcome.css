@@ -1,10 +1,10 @@
 .outcome {
   display: grid;
-  grid-template-columns: 19rem minmax(0, 50rem);
+  grid-template-columns: 304px minmax(0, 50rem);
   place-content: start center;
   padding-top: 2.5vh;
   align-items: start;
-  gap: 1.2rem 2.5rem;
+  gap: 1.2rem 40px;
 }
 
 .verdict { position: sticky; top: 1rem; display: grid; gap: 0.7rem; padding-top: 1.5rem; }
@@ -22,12 +22,12 @@ h2 { margin: 0; font-size: 2.3rem; line-height: 1.1; outline: none; }
 .aided { margin: 0; color: var(--faded); }
 .summary { margin: 0; font-size: 1.1rem; }
 .choices { display: grid; gap: 0.5rem; margin-top: 0.6rem; }
-.choices :global(button) { min-height: 2.5rem; font-size: 1rem; }
+.choices :global(button) { min-height: 40px; font-size: 1rem; }
 
 .sampler {
   display: grid;
   gap: 0.8rem;
-  padding: 1.2rem 1.6rem;
+  padding: 1.2rem 25.6px;
   border-radius: 14px;
   background: #0e1a30;
   outline: 2px dashed var(--thread);
@@ -42,7 +42,7 @@ h2 { margin: 0; font-size: 2.3rem; line-height: 1.1; outline: none; }
 .practice-buttons { display: flex; flex-wrap: wrap; justify-content: center; gap: 0.5rem; }
 .practice-buttons:not(:empty) { margin-top: 0.8rem; }
 
-@media (max-width: 56rem) {
+@media (max-width: 896px) {
   .outcome { grid-template-columns: minmax(0, 1fr); }
 
   .verdict {
@@ -54,5 +54,5 @@ h2 { margin: 0; font-size: 2.3rem; line-height: 1.1; outline: none; }
   }
 
   .choices { display: flex; flex-wrap: wrap; justify-content: center; }
-  .sampler { padding: 1rem; }
+  .sampler { padding: 16px; }
 }

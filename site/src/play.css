@@ -6,7 +6,7 @@
     "manifest manifest manifest" auto
     "aids switch buttons" auto / 1fr minmax(15rem, 26rem) 1fr;
   align-items: center;
-  gap: 0.6rem 1.25rem;
+  gap: 9.6px 1.25rem;
 }
 
 .stage { grid-area: stage; align-self: stretch; position: relative; container-type: size; }
@@ -20,14 +20,15 @@
   -webkit-user-select: none;
 }
 
-/* --unit is the size of one of the drawing's units, so that the patch stays inside the loop. */
+/* --unit is the size of one of the drawing's units, so that the patch stays inside the loop.
+   Its type ignores the height that larger advice and tiles have taken from the yard. */
 .infield {
   --unit: min(100cqw / 1280, 100cqh / 450);
   position: absolute;
   top: calc(50% - 58 * var(--unit));
   left: 50%;
   translate: -50% -50%;
-  font-size: calc(17 * var(--unit));
+  font-size: calc(17 * min(100cqw / 1280, (100cqh + 9 * max(0px, 1rem - 16px)) / 450));
   pointer-events: none;
 }
 
@@ -41,11 +42,11 @@
       "stage manifest manifest" auto
       "redo hint buttons" minmax(2.5rem, 0.4fr)
       "switch switch switch" auto / minmax(0, 1fr) 12.5% 26%;
-    gap: 0.5rem;
+    gap: 8px;
   }
 
   .aids { display: contents; }
-  .stage { margin-left: -0.5rem; }
+  .stage { margin-left: -8px; }
   .coach { font-size: clamp(0.85rem, min(3.6vw, 2.4vh), 1.3rem); }
 
   .infield {
@@ -58,7 +59,7 @@
 }
 
 /* With enough height, Redo lap gets a row beside the yard, and takes no room from it. */
-@media (orientation: portrait) and (min-height: 40rem) {
+@media (orientation: portrait) and (min-height: 640px) {
   .play {
     grid-template:
       "stage coach coach" minmax(7.5rem, 1fr)
@@ -69,7 +70,7 @@
   }
 }
 
-@media (orientation: landscape) and (max-height: 36rem) {
+@media (orientation: landscape) and (max-height: 576px) {
   .play { grid-template-rows: minmax(6rem, 1fr) auto auto auto; gap: 0.15rem 0.6rem; }
   .coach { font-size: 0.85rem; }
 }
