@@ -1,0 +1,45 @@
+// Which train is called today's, on a page that's left open.
+import clock { FakeClock }
+import test_tabs { BrowserTab, css, wait }
+import ./helpers { open_game, pick, play_to_verdict, tiles }
+
+with test_tabs
+
+// This is 23:50 UTC on 2027-01-08.
+const late_evening = 1_799_452_200_000
+
+fn name(tab: BrowserTab) -> Text { tab.texts(css(".patch h2, .service")).join("") }
+
+test "in the morning, last night's train is a special, and is as it was left"
+    with Clock = FakeClock { ms: late_evening } {
+  set_time_limit(120s)
+  tab = open_game("/")
+  pick(tab, "Today's Train")
+  tab.click("Chalk car 1")
+  expect name(tab) == "Today's Train" and tiles(tab) == [9, 2, 7, 1, 10, 8, 5, 3, 6, 4]
+  tab.hide()
+  wait(9h)
+  tab.show()
+  expect name(tab) == "A Special" and tiles(tab) == [9, 2, 7, 1, 10, 8, 5, 3, 6, 4]
+  expect tab.is_visible("Press to start")
+    and tab.texts(css(".manifest [aria-pressed=true]")) == ["1"]
+  play_to_verdict(tab, [[1, 5, 6, 9, 10], [1, 2, 3, 4, 9, 10], [1, 2, 3, 4, 5, 6, 7, 8]])
+  expect name(tab) == "A Special" and tab.name_of(css(".award .stars")) == "3 of 3 stars"
+  tab.click("Trains")
+  expect tab.name_of(css("li:nth-child(11) .stars")) == "0 of 3 stars"
+  tab.click(css(".departure", showing: "Today's Train"))
+  expect name(tab) == "Today's Train" and tiles(tab) == [10, 3, 2, 4, 1, 8, 6, 5, 9, 7]
+}
+
+test "a train that's rolling at midnight loses its name, and rolls on"
+    with Clock = FakeClock { ms: late_evening } {
+  tab = open_game("/")
+  tab.set_frame_rate(4)
+  pick(tab, "Today's Train")
+  wait(9m + 55s)
+  tab.press("space")
+  wait(4s)
+  expect name(tab) == "Today's Train"
+  wait(60s)
+  expect name(tab) == "A Special" and tab.is_visible("Sending right")
+}
