@@ -43,3 +43,59 @@ test "a train that's rolling at midnight loses its name, and rolls on"
   wait(60s)
   expect name(tab) == "A Special" and tab.is_visible("Sending right")
 }
+
+type Screen = yard | board | verdict
+
+// Whether the train in the yard is named as today's. The board does that by marking its row.
+fn is_called_todays(tab: BrowserTab) -> Bool {
+  is_named = name(tab) == "Today's Train"
+  if tab.count(css(".panel")) > 0 {
+    expect is_named == (tab.count(css("[aria-current]", showing: "Today's Train")) == 1)
+  }
+
+  is_named
+}
+
+test "on every screen the name goes by the player's calendar, at once if they've been away" {
+  set_time_limit(120s)
+  screen = each(Screen.all)
+  (is_away, after_midnight) = each((true, 1s), (true, 9h), (false, 1m))
+
+  // A page's clock starts just after 09:00 UTC, which is 23:00 in Honolulu.
+  tab = open_game("/", zone: "Pacific/Honolulu")
+  pick(tab, "Today's Train")
+  var elapsed = 501ms
+  if screen == :board { tab.click("Trains") }
+  if screen == :verdict {
+    tab.set_frame_rate(4)
+    tab.press("space")
+    wait(150s)
+    elapsed += 150s
+  }
+
+  wait(1h - elapsed - 2s)
+  expect is_called_todays(tab)
+  if is_away { tab.hide() }
+  wait(2s + after_midnight)
+  if is_away { tab.show() }
+  expect not is_called_todays(tab)
+}
+
+// As when a computer has slept, the date moves on, and no timer knows.
+fn clock_that_jumps() -> FakeClock {
+  var jumping = FakeClock { ms: late_evening }
+  jumping.jump_after(100s, by: 9h)
+  jumping
+}
+
+test "the name follows a clock that jumps" with Clock = clock_that_jumps() {
+  is_away = each(true, false)
+  tab = open_game("/")
+  pick(tab, "Today's Train")
+  wait(99s)
+  expect is_called_todays(tab)
+  if is_away { tab.hide() }
+  wait(1s)
+  if is_away { tab.show() } else { wait(59s) }
+  expect not is_called_todays(tab)
+}
