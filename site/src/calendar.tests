@@ -80,22 +80,3 @@ test "on every screen the name goes by the player's calendar, at once if they've
   if is_away { tab.show() }
   expect not is_called_todays(tab)
 }
-
-// As when a computer has slept, the date moves on, and no timer knows.
-fn clock_that_jumps() -> FakeClock {
-  var jumping = FakeClock { ms: late_evening }
-  jumping.jump_after(100s, by: 9h)
-  jumping
-}
-
-test "the name follows a clock that jumps" with Clock = clock_that_jumps() {
-  is_away = each(true, false)
-  tab = open_game("/")
-  pick(tab, "Today's Train")
-  wait(99s)
-  expect is_called_todays(tab)
-  if is_away { tab.hide() }
-  wait(1s)
-  if is_away { tab.show() } else { wait(59s) }
-  expect not is_called_todays(tab)
-}

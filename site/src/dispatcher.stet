@@ -23,6 +23,21 @@ fn local_date() -> time.Date { time.date(Clock.now() + 1m * Window.utc_offset_mi
 
 pub fn check_date() { @today = local_date() }
 
+// One long sleep until midnight would end late if the computer slept, or its clock was changed.
+task follow_calendar {
+  loop {
+    await sleep(30s)
+    check_date()
+  }
+}
+
+task check_date_on_return {
+  loop {
+    await Window.wait_for(["focus", "visibilitychange", "pageshow"])
+    check_date()
+  }
+}
+
 fn load(chosen: Train) {
   @stand_in = none
   game.load(chosen)
