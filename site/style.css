@@ -59,7 +59,7 @@ h1 { margin: 0 auto 0 0; font-size: 1.6rem; white-space: nowrap; }
 }
 
 /* Once a finger has begun to scroll, the browser reports no other, and the switch would be deaf. */
-main:has(#switch.rolling) { touch-action: none; }
+main.rolling { touch-action: none; }
 
 /* A tooltip stands above its button, and never keeps a press from what's under it. */
 .tip { pointer-events: none; }
@@ -73,7 +73,7 @@ main:has(#switch.rolling) { touch-action: none; }
 main:has(#switch) .toasts { --toasts-inset: 3.6rem auto auto 1rem; }
 
 /* No notice keeps a press from a rolling train. Those in #notices are Stet's own. */
-body:has(#switch.rolling) :is(.toasts, #notices) { display: none; }
+main.rolling .toasts, main.rolling ~ #notices { display: none; }
 
 /* On a small screen a button shows just its icon, and keeps its words for screen readers. */
 @media (orientation: portrait), (max-width: 896px), (max-height: 576px) {

@@ -92,6 +92,7 @@ task put_notices_away {
 
 view Page() {
   <main
+    class.rolling={game.is_rolling}
     on.mount={
       listen_for_switch_keys()
       pointers.listen()
