@@ -233,3 +233,27 @@ test "a wasted lap loses par" {
   play_lap(tab, [3, 1, 4, 2], [])
   expect coach(tab) == "Par has slipped away. This order needs 1 more lap."
 }
+
+test "no shortcut works behind a dialog" {
+  tab = start()
+  play_lap(tab, [3], [])
+  tab.click("How to play")
+  for key in ["p", "h", "l", "r", "escape"] { tab.press(key) }
+
+  expect tab.count(css(".help")) == 0 and tab.is_visible("Press to go on")
+  expect tab.texts(css(".manifest .tag")) == ["right"]
+  expect tab.attribute("Hint", "aria-pressed") == "false"
+}
+
+test "turning the window turns the yard, and neither pauses the train nor lets go of the switch" {
+  set_time_limit(120s)
+  tab = open_game("/")
+  tab.resize(390, 664)
+  tab.key_down("space")
+  wait(1s)
+  expect tab.attribute(css(".yard > g"), "transform") == "rotate(90)"
+  tab.resize(664, 390)
+  wait(2500ms)
+  expect tab.attribute(css(".yard > g"), "transform") == "rotate(0)"
+  expect tab.is_visible("Sending left") and tab.texts(css(".manifest .tag")) == ["left"]
+}

@@ -160,3 +160,14 @@ test "a shuffle isn't the train that's in the yard" {
     expect cars(tab) != before
   }
 }
+
+test "picking a train twice takes just one Back to undo, and Forward brings it again" {
+  tab = open_game("/")
+  for _ in 0..2 { pick(tab, "Double Seam") }
+
+  tab.back()
+  expect name(tab) == "First Stitch"
+  tab.forward()
+  expect name(tab) == "Double Seam" and cars(tab) == "3-5-1-4-2"
+  expect tab.is_visible("Press to start")
+}

@@ -212,3 +212,12 @@ test "a hold on the yard where a notice lay sends the first car left" {
   tab.tap("Pause")
   expect notices(tab) == []
 }
+
+test "the notice of a lower par outlasts Start over, but not its train" {
+  tab = open_game("/")
+  shuffle(tab, 8, "4")
+  tab.press("r")
+  expect notices(tab) == ["Here's a train with par 3 instead."]
+  pick(tab, "The Milk Run")
+  expect notices(tab) == []
+}

@@ -194,3 +194,22 @@ test "on the screen, a slip's cross is where its thread meets its branch" {
   yarn = tab.bounding_box(css(".lap:first-of-type [data-car='2'] .yarn"))
   expect (x - band.0).abs() < 1.0 and (y - band.1).abs() < 1.0 and (x - yarn.x).abs() < 1.0
 }
+
+test "a click on a bead keeps its car followed, except while another is pointed at" {
+  tab = open_game("/?train=2-3-4-5-6-7-8-9-10-11-12-1")
+  play_to_verdict(tab, [[1]])
+  expect tab.is_visible("Right on par!") and tab.texts(css(".primary")) == ["Next train"]
+  first_car = "Car 1 started 12th, and went left to 1st."
+  tab.click(first_bead(1))
+  tab.hover(css("h1"))
+  expect tab.texts(css(".journey")) == [first_car]
+  expect tab.attribute("Follow car 1", "aria-pressed") == "true"
+  tab.hover(first_bead(12))
+  expect tab.texts(css(".journey")) == ["Car 12 started 11th, and went right to 12th."]
+  tab.hover(css("h1"))
+  expect tab.texts(css(".journey")) == [first_car]
+}
+
+fn first_bead(car: Int) -> Text {
+  css(".lap:first-of-type [data-car='{car}'] .bead[transform$=' 0)']")
+}

@@ -48,3 +48,19 @@ test "two quick clicks on Redo lap still go back twice" {
     wait(150ms)
   }
 }
+
+test "a key isn't half of a double click, even with the pointer resting on its button" {
+  set_time_limit(120s)
+  tab = open_game("/")
+  tab.resize(1280, 800)
+  tab.set_frame_rate(4)
+  tab.press("space")
+  wait(90s)
+  expect tab.texts(css(".primary")) == ["Try again"]
+  spot = middle(tab.bounding_box("Next train"))
+  tab.hover("Next train")
+  tab.press_in("Next train", "enter")
+  wait(150ms)
+  click_at(tab, spot)
+  expect tab.texts(css(".patch h2")) == ["The Milk Run"] and tab.is_visible("Sending right")
+}

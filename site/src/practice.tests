@@ -229,3 +229,14 @@ test "the help explains slips and practice, and gives the key" {
   expect tab.has_text(css(".help"), "that's practice, which isn't saved and earns no stars")
   expect tab.texts(css(".help"))[0].contains("Redo lap L")
 }
+
+test "a practice run's verdict offers the later laps, each at its own speed" {
+  tab = open_game("/")
+  tab.set_frame_rate(4)
+  for (lap, speed) in [("4", "1.8×"), ("10", "2.6×")] {
+    tab.press("space")
+    wait(90s)
+    tab.click("Practice from lap {lap}")
+    expect score(tab) == [lap, "1", speed]
+  }
+}
