@@ -1,5 +1,5 @@
 import test_tabs { BrowserTab, css, wait }
-import ./helpers { coach, is_held, open_game, play_lap, position, score }
+import ./helpers { between_laps, coach, is_held, open_game, play_lap, position, score, tags }
 
 with test_tabs
 
@@ -52,7 +52,7 @@ test "the train comes round in its new order, and faster" {
   expect score(tab)[..3] == ["1", "1", "1.0×"]
   play_lap(tab, [3, 1, 4, 2], [4, 2])
   expect coach(tab) == "Par has slipped away. This order needs 2 more laps."
-  wait(6s)
+  wait(between_laps + 400ms)
   expect tab.texts(css(".wagon")) == ["4", "2", "3", "1"]
   expect score(tab)[..3] == ["2", "1", "1.2×"]
 }
@@ -241,7 +241,7 @@ test "no shortcut works behind a dialog" {
   for key in ["p", "h", "l", "r", "escape"] { tab.press(key) }
 
   expect tab.count(css(".help")) == 0 and tab.is_visible("Press to go on")
-  expect tab.texts(css(".manifest .tag")) == ["right"]
+  expect tags(tab) == ["right"]
   expect tab.attribute("Hint", "aria-pressed") == "false"
 }
 
@@ -255,5 +255,5 @@ test "turning the window turns the yard, and neither pauses the train nor lets g
   tab.resize(664, 390)
   wait(2500ms)
   expect tab.attribute(css(".yard > g"), "transform") == "rotate(0)"
-  expect tab.is_visible("Sending left") and tab.texts(css(".manifest .tag")) == ["left"]
+  expect tab.is_visible("Sending left") and tags(tab) == ["left"]
 }

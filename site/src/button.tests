@@ -1,6 +1,6 @@
 // Taps that are made while another finger is on the screen.
 import test_tabs { BrowserTab, css, role, wait }
-import ./helpers { coach, is_held, middle, open_game }
+import ./helpers { chalked, coach, is_held, middle, open_game }
 
 with test_tabs
 
@@ -43,7 +43,7 @@ test "so does a tap on a tile or on Trains" {
   (tab, first) = (start_on_phone(), each(tapper, thumb))
   land_both(tab, "Chalk car 1")
   lift_both(tab, first)
-  expect tab.texts(css(".manifest [aria-pressed=true]")) == ["1"]
+  expect chalked(tab) == [1]
   expect tab.is_visible("Sending right")
   land_both(tab, "Trains")
   lift_both(tab, first)
@@ -155,7 +155,7 @@ test "a tap counts though its tile's car passes, or its button moves, before the
   wait(3300ms)
   expect tab.is_disabled("Chalk car 3")
   tab.finger_up(finger: tapper)
-  expect tab.texts(css(".manifest [aria-pressed=true]")) == ["3"]
+  expect chalked(tab) == [3]
 
   // "Pause" is shorter than "Resume", so Start over moves out from under this finger.
   tab.press("p")

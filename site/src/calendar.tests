@@ -1,14 +1,14 @@
 // Which train is called today's, on a page that's left open.
 import clock { FakeClock }
 import test_tabs { BrowserTab, css, wait }
-import ./helpers { open_game, pick, play_to_verdict, tiles }
+import ./helpers {
+  chalked, leave_to_verdict, longest_run, open_game, pick, play_to_verdict, tiles, train_name,
+}
 
 with test_tabs
 
 // This is 23:50 UTC on 2027-01-08.
 const late_evening = 1_799_452_200_000
-
-fn name(tab: BrowserTab) -> Text { tab.texts(css(".patch h2, .service")).join("") }
 
 test "in the morning, last night's train is a special, and is as it was left"
     with Clock = FakeClock { ms: late_evening } {
@@ -16,19 +16,18 @@ test "in the morning, last night's train is a special, and is as it was left"
   tab = open_game("/")
   pick(tab, "Today's Train")
   tab.click("Chalk car 1")
-  expect name(tab) == "Today's Train" and tiles(tab) == [9, 2, 7, 1, 10, 8, 5, 3, 6, 4]
+  expect train_name(tab) == "Today's Train" and tiles(tab) == [9, 2, 7, 1, 10, 8, 5, 3, 6, 4]
   tab.hide()
   wait(9h)
   tab.show()
-  expect name(tab) == "A Special" and tiles(tab) == [9, 2, 7, 1, 10, 8, 5, 3, 6, 4]
-  expect tab.is_visible("Press to start")
-    and tab.texts(css(".manifest [aria-pressed=true]")) == ["1"]
+  expect train_name(tab) == "A Special" and tiles(tab) == [9, 2, 7, 1, 10, 8, 5, 3, 6, 4]
+  expect tab.is_visible("Press to start") and chalked(tab) == [1]
   play_to_verdict(tab, [[1, 5, 6, 9, 10], [1, 2, 3, 4, 9, 10], [1, 2, 3, 4, 5, 6, 7, 8]])
-  expect name(tab) == "A Special" and tab.name_of(css(".award .stars")) == "3 of 3 stars"
+  expect train_name(tab) == "A Special" and tab.name_of(css(".award .stars")) == "3 of 3 stars"
   tab.click("Trains")
   expect tab.name_of(css("li:nth-child(11) .stars")) == "0 of 3 stars"
   tab.click(css(".departure", showing: "Today's Train"))
-  expect name(tab) == "Today's Train" and tiles(tab) == [10, 3, 2, 4, 1, 8, 6, 5, 9, 7]
+  expect train_name(tab) == "Today's Train" and tiles(tab) == [10, 3, 2, 4, 1, 8, 6, 5, 9, 7]
 }
 
 test "a train that's rolling at midnight loses its name, and rolls on"
@@ -39,16 +38,16 @@ test "a train that's rolling at midnight loses its name, and rolls on"
   wait(9m + 55s)
   tab.press("space")
   wait(4s)
-  expect name(tab) == "Today's Train"
+  expect train_name(tab) == "Today's Train"
   wait(60s)
-  expect name(tab) == "A Special" and tab.is_visible("Sending right")
+  expect train_name(tab) == "A Special" and tab.is_visible("Sending right")
 }
 
 type Screen = yard | board | verdict
 
 // Whether the train in the yard is named as today's. The board does that by marking its row.
 fn is_called_todays(tab: BrowserTab) -> Bool {
-  is_named = name(tab) == "Today's Train"
+  is_named = train_name(tab) == "Today's Train"
   if tab.count(css(".panel")) > 0 {
     expect is_named == (tab.count(css("[aria-current]", showing: "Today's Train")) == 1)
   }
@@ -67,10 +66,8 @@ test "on every screen the name goes by the player's calendar, at once if they've
   var elapsed = 501ms
   if screen == :board { tab.click("Trains") }
   if screen == :verdict {
-    tab.set_frame_rate(4)
-    tab.press("space")
-    wait(150s)
-    elapsed += 150s
+    leave_to_verdict(tab)
+    elapsed += longest_run
   }
 
   wait(1h - elapsed - 2s)

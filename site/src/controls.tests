@@ -1,5 +1,5 @@
 import test_tabs { BrowserTab, css, role, wait }
-import ./helpers { coach, is_held, open_game, wait_until_past }
+import ./helpers { coach, is_held, open_game, use_real_browser, wait_until_past }
 
 with test_tabs
 
@@ -84,7 +84,7 @@ test "a key that went down for the switch presses nothing else, wherever the foc
   set_time_limit(180s)
   (key, button) = (each("space", "enter"), each("Chalk car 4", "Pause", "Trains", "How to play"))
   tab = open_game("/")
-  _ = tab.bounding_box(button)  // This moves the test to a real browser.
+  use_real_browser(tab)
   tab.focus(css("#switch"))
   tab.key_down(key)
   wait(100ms)
@@ -102,7 +102,7 @@ test "a long press of Space or Enter still presses a button that it began on" {
   key = each("space", "enter")
   tab = open_game("/")
   tab.click("Trains")
-  _ = tab.bounding_box("Close")  // This moves the test to a real browser.
+  use_real_browser(tab)
   tab.key_down(key)
   tab.key_repeat(key)
   tab.key_up(key)

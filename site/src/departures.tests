@@ -1,19 +1,21 @@
 import test_tabs { BrowserTab, css, wait }
 import time
-import ./helpers { is_held, open_game, pick, play_lap, score, wait_out_double_press }
+import ./helpers {
+  is_held, leave_to_verdict, open_game, pick, play_to_verdict, score, tags, train_name,
+  wait_out_double_press,
+}
 
 with test_tabs
 
 fn cars(tab: BrowserTab) -> Text { tab.texts(css(".wagon")).join("-") }
-fn name(tab: BrowserTab) -> Text { tab.texts(css(".patch h2")).join("") }
 
 test "a train that's picked is in the address, and Back returns to the one before" {
   tab = open_game("/")
   pick(tab, "Double Seam")
   expect tab.address() == "/?train=3-5-1-4-2" and cars(tab) == "3-5-1-4-2"
-  expect name(tab) == "Double Seam" and score(tab)[1] == "2"
+  expect train_name(tab) == "Double Seam" and score(tab)[1] == "2"
   tab.back()
-  expect name(tab) == "First Stitch" and cars(tab) == "3-1-4-2"
+  expect train_name(tab) == "First Stitch" and cars(tab) == "3-1-4-2"
 }
 
 test "the board gives each train's length and par" {
@@ -31,7 +33,7 @@ test "opening the board pauses the run, and closing it loses nothing" {
   wait(20s)
   tab.press("escape")
   expect tab.is_visible("Press to go on") and not is_held(tab)
-  expect tab.texts(css(".manifest .tag")) == ["left"]
+  expect tags(tab) == ["left"]
 }
 
 test "a shuffle has as many cars as were asked for, and survives a reload" {
@@ -41,7 +43,7 @@ test "a shuffle has as many cars as were asked for, and survives a reload" {
   tab.click("Shuffle")
   drawn = cars(tab)
   tab.reload()
-  expect cars(tab) == drawn and tab.count(css(".wagon")) == 11 and name(tab) == "A Special"
+  expect cars(tab) == drawn and tab.count(css(".wagon")) == 11 and train_name(tab) == "A Special"
 }
 
 test "today's train is the same for everyone, and changes overnight" {
@@ -51,7 +53,7 @@ test "today's train is the same for everyone, and changes overnight" {
   expect cars(mine) == cars(yours)
   wait(24h)
   pick(mine, "Today's Train")
-  expect cars(mine) != cars(yours) and name(mine) == "Today's Train"
+  expect cars(mine) != cars(yours) and train_name(mine) == "Today's Train"
 }
 
 fn train_for(day: Str) -> Text {
@@ -85,11 +87,11 @@ fn come_back(tab: BrowserTab, unsorted: [Str]) {
 test "the page opens at the first named train that has no score, or else at the day's" {
   tab = open_game("/", zone: "Pacific/Honolulu")
   come_back(tab, ["Double Seam", "Tight Fit"])
-  expect name(tab) == "Double Seam"
+  expect train_name(tab) == "Double Seam"
   come_back(tab, ["The Great Snarl"])
-  expect name(tab) == "The Great Snarl"
+  expect train_name(tab) == "The Great Snarl"
   come_back(tab, [])
-  expect name(tab) == "Today's Train" and cars(tab) == train_for("2027-02-28")
+  expect train_name(tab) == "Today's Train" and cars(tab) == train_for("2027-02-28")
 }
 
 test "a broken link says so, and gives a train that can be played" {
@@ -101,21 +103,17 @@ test "a broken link says so, and gives a train that can be played" {
 test "after a run, the train can be shared and the next one sent for" {
   set_time_limit(120s)
   tab = open_game("/")
-  tab.press("space")
-  play_lap(tab, [3, 1, 4, 2], [1, 2])
-  wait(6s)
+  play_to_verdict(tab, [[1, 2]])
   tab.click("Copy a link")
   expect (tab.copied() else "").ends_with("/?train=3-1-4-2")
   tab.click("Next train")
-  expect name(tab) == "The Milk Run" and tab.is_visible("Press to start")
+  expect train_name(tab) == "The Milk Run" and tab.is_visible("Press to start")
 }
 
 test "a train that has no name is followed by a shuffle of the same length" {
   set_time_limit(120s)
   tab = open_game("/?train=2-3-4-5-1")
-  tab.press("space")
-  play_lap(tab, [2, 3, 4, 5, 1], [1])
-  wait(6s)
+  play_to_verdict(tab, [[1]])
   tab.click("Next train")
   expect tab.count(css(".wagon")) == 5 and cars(tab) != "2-3-4-5-1"
 }
@@ -123,13 +121,8 @@ test "a train that has no name is followed by a shuffle of the same length" {
 test "after several laps, the name, the link, another try and the next train go by the first order" {
   (button, expected) = each(("Try again", "3-5-1-4-2"), ("Next train", "7-3-1-5-6-2-4"))
   tab = open_game("/?train=3-5-1-4-2")
-  tab.set_frame_rate(10)
-  tab.press("space")
-  play_lap(tab, [3, 5, 1, 4, 2], [5, 1, 2])
-  wait(5600ms)
-  play_lap(tab, [5, 1, 2, 3, 4], [1, 2, 3, 4])
-  wait(6s)
-  expect tab.texts(css(".service")) == ["Double Seam"]
+  play_to_verdict(tab, [[5, 1, 2], [1, 2, 3, 4]])
+  expect train_name(tab) == "Double Seam"
   tab.click("Copy a link")
   expect (tab.copied() else "").ends_with("/?train=3-5-1-4-2")
   tab.click(button)
@@ -138,11 +131,9 @@ test "after several laps, the name, the link, another try and the next train go 
 
 test "the next train isn't the one that has just been played" {
   tab = open_game("/?train=2-3-1")
-  tab.set_frame_rate(4)
   for _ in 0..2 {
     played = cars(tab)
-    tab.press("space")
-    wait(90s)
+    leave_to_verdict(tab)
     tab.click("Next train")
     expect cars(tab) != played
   }
@@ -166,8 +157,8 @@ test "picking a train twice takes just one Back to undo, and Forward brings it a
   for _ in 0..2 { pick(tab, "Double Seam") }
 
   tab.back()
-  expect name(tab) == "First Stitch"
+  expect train_name(tab) == "First Stitch"
   tab.forward()
-  expect name(tab) == "Double Seam" and cars(tab) == "3-5-1-4-2"
+  expect train_name(tab) == "Double Seam" and cars(tab) == "3-5-1-4-2"
   expect tab.is_visible("Press to start")
 }

@@ -1,5 +1,8 @@
 import test_tabs { BrowserTab, css, wait }
-import ./helpers { middle, open_game, pick, play_to_verdict, score, tiles, wait_out_double_press }
+import ./helpers {
+  chalked, leave_to_verdict, middle, open_game, pick, play_to_verdict, score, tags, tiles,
+  wait_out_double_press,
+}
 
 with test_tabs
 
@@ -48,9 +51,7 @@ test "a long train can have par 1, and the choices last until a reload" {
   tab.reload()
   expect tiles(tab) == order and choices(tab) == ("8", "Any")
   tab.click("Hint")
-  play_to_verdict(tab, [
-    tab.texts(css(".manifest [aria-pressed=true]")).filter_map(car => car.to_int()),
-  ])
+  play_to_verdict(tab, [chalked(tab)])
   expect tab.is_visible("You sorted 12 cars in 1 lap. It can't be done in fewer.")
 }
 
@@ -147,12 +148,6 @@ test "the cars, the par and Shuffle fit a small window, and the notice covers no
     .any(box => box.overlaps(notice))
 }
 
-fn leave_to_verdict(tab: BrowserTab) {
-  tab.set_frame_rate(4)
-  tab.press("space")
-  wait(150s)
-}
-
 test "the next train has the par of the last, whatever is chosen on the board" {
   set_time_limit(120s)
   tab = open_game("/")
@@ -208,7 +203,7 @@ test "a hold on the yard where a notice lay sends the first car left" {
   tab.finger_down(css("main"), x, y)
   wait(600ms)
   tab.finger_up()
-  expect tab.texts(css(".manifest .tag")) == ["left"]
+  expect tags(tab) == ["left"]
   tab.tap("Pause")
   expect notices(tab) == []
 }

@@ -1,6 +1,6 @@
 // Whole games on the page, against a plain model that uses none of the rules' code.
 import test_tabs { BrowserTab, css, wait }
-import ./helpers { open_game, set_switch, thread }
+import ./helpers { between_laps, open_game, set_switch, tags, thread }
 
 with test_tabs
 
@@ -18,7 +18,7 @@ fn flick_through_lap(tab: BrowserTab, order: [Int], lefts: [Int], gap: Duration)
     set_switch(tab, not lefts.has(car))
   }
 
-  wait(5600ms - 2ms)
+  wait(between_laps - 2ms)
 }
 
 fn written(order: [Int]) -> Text { order.map(car => "{car}").join("-") }
@@ -80,7 +80,7 @@ test "a screen that stalls doesn't rush cars past the player" {
 
   // Each frame counts for a quarter of a second, and the first car is due after 3.28.
   wait(6500ms)
-  expect tab.count(css(".manifest .tag")) == 0
+  expect tags(tab).size == 0
   wait(500ms)
-  expect tab.count(css(".manifest .tag")) == 1
+  expect tags(tab).size == 1
 }

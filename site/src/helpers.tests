@@ -1,6 +1,18 @@
 // Steps that the page tests share. They play as a person does, by watching the picture.
 import test_tabs { BoundingBox, BrowserTab, becomes_true, css, open_blank_tab, wait }
 
+// These times are the tests' own, and aren't read from the game, so that a change there is noticed.
+
+// From a lap's last car taking its branch to the start of the next lap, or to the verdict.
+pub const between_laps = 5600ms
+
+// Ten laps of twelve cars take 125 seconds.
+pub const longest_run = 150s
+
+// By these times a train of four cars has crossed the switch in that lap, but hasn't come round.
+pub const late_in_lap_nine = 78s
+pub const late_in_lap_ten = 85s
+
 // The sound is off, since it would move a test from the simulated browser to a slower, real one.
 pub fn open_game(address: Str, browser: Str = "tab", zone: Str = "UTC") -> BrowserTab {
   tab = open_blank_tab(browser: browser)
@@ -9,6 +21,13 @@ pub fn open_game(address: Str, browser: Str = "tab", zone: Str = "UTC") -> Brows
   tab.visit(address)
   tab
 }
+
+// For a test that needs the browser's own handling of keys, the focus or tooltips. Stet has no step
+// that asks for that, but it moves any test that measures the page.
+pub fn use_real_browser(tab: BrowserTab) { _ = tab.bounding_box(css("main")) }
+
+// The name on the scoreboard, or at the verdict.
+pub fn train_name(tab: BrowserTab) -> Text { tab.texts(css(".patch h2, .service")).join("") }
 
 pub fn score(tab: BrowserTab) -> List<Text> { tab.texts(css(".patch dd")) }
 pub fn coach(tab: BrowserTab) -> Text { tab.texts(css(".coach")).join("") }
@@ -79,19 +98,40 @@ pub fn play_laps(tab: BrowserTab, plan: [List<Int>]) {
   tab.set_frame_rate(10)
   tab.press("space")
   for index, lefts in plan {
-    if index > 0 { wait(5600ms) }
+    if index > 0 { wait(between_laps) }
     play_lap(tab, tiles(tab), lefts)
   }
 }
 
+pub fn wait_for_verdict() { wait(between_laps + 400ms) }
+
 pub fn play_to_verdict(tab: BrowserTab, plan: [List<Int>]) {
   play_laps(tab, plan)
-  wait(6s)
+  wait_for_verdict()
 }
+
+// Starts the train, and lets every car go right for this long.
+pub fn leave_alone(tab: BrowserTab, time: Duration) {
+  tab.set_frame_rate(4)
+  tab.press("space")
+  wait(time)
+}
+
+pub fn leave_to_verdict(tab: BrowserTab) { leave_alone(tab, longest_run) }
 
 pub fn tiles(tab: BrowserTab) -> List<Int> {
   tab.texts(css(".car")).filter_map(car => car.to_int())
 }
+
+// The cars whose tiles are chalked, from the front. The same ones have to be chalked in the yard.
+pub fn chalked(tab: BrowserTab) -> List<Int> {
+  on_tiles = tab.texts(css(".manifest [aria-pressed=true]"))
+  expect tab.texts(css(".wagon:has(.chalk)")).sorted() == on_tiles.sorted()
+  on_tiles.filter_map(car => car.to_int())
+}
+
+// The words under the tiles, from the front, which are "left", "right" or "hold".
+pub fn tags(tab: BrowserTab) -> List<Text> { tab.texts(css(".manifest .tag")) }
 
 pub fn listed_slips(tab: BrowserTab) -> List<Text> { tab.texts(css(".slips :is(li, p)")) }
 

@@ -1,22 +1,19 @@
 import test_tabs { BrowserTab, css, role, wait }
-import ./helpers { coach, is_held, open_game, pick, play_lap }
+import ./helpers {
+  between_laps, chalked, coach, is_held, late_in_lap_ten, leave_alone, open_game, pick, play_lap,
+  tags, tiles, use_real_browser,
+}
 
 with test_tabs
-
-fn chalked(tab: BrowserTab) -> List<Text> {
-  in_row = tab.texts(css(".manifest [aria-pressed=true]"))
-  expect tab.texts(css(".wagon:has(.chalk)")).sorted() == in_row.sorted()
-  in_row
-}
 
 test "chalk marks the cars, and shows what the lap would make" {
   tab = open_game("/")
   tab.click("Chalk car 2")
   tab.click("Chalk car 4")
-  expect chalked(tab) == ["4", "2"]
+  expect chalked(tab) == [4, 2]
   expect tab.texts(css(".preview b")) == ["4 2 3 1"]
   tab.click("Chalk car 4")
-  expect chalked(tab) == ["2"]
+  expect chalked(tab) == [2]
   expect tab.texts(css(".preview b")) == ["2 3 1 4"]
 }
 
@@ -27,13 +24,13 @@ test "Space after chalking a car works the switch, and leaves the mark alone" {
   tab.key_repeat("space")
   expect is_held(tab)
   tab.key_up("space")
-  expect chalked(tab) == ["1"]
+  expect chalked(tab) == [1]
 }
 
 test "Space is still heard after the car that has the focus goes by" {
   set_time_limit(120s)
   tab = open_game("/")
-  _ = tab.bounding_box("Chalk car 1")  // This moves the test to a real browser.
+  use_real_browser(tab)
   tab.click("Chalk car 1")
   tab.press("space")
   play_lap(tab, [3, 1, 4, 2], [1, 2])
@@ -46,23 +43,23 @@ test "the row shows where each car went, whatever was chalked, and then the new 
   tab.click("Chalk car 2")
   tab.press("space")
   play_lap(tab, [3, 1], [1])
-  expect tab.texts(css(".manifest .tag")) == ["right", "left", "hold"]
+  expect tags(tab) == ["right", "left", "hold"]
   expect tab.texts(css(".preview b")) == ["1 2 3 4"]
   play_lap(tab, [4, 2], [])
   expect tab.texts(css(".manifest li")) == ["1 front", "3", "4", "2"]
   expect chalked(tab) == []
   tab.click("Start over")
-  expect chalked(tab) == ["3", "2"]
+  expect chalked(tab) == [3, 2]
 }
 
 test "the hint chalks a best plan, and gives the player's own marks back" {
   tab = open_game("/")
   tab.click("Chalk car 4")
   tab.click("Hint")
-  expect chalked(tab) == ["1", "2"]
+  expect chalked(tab) == [1, 2]
   expect tab.texts(css(".preview b")) == ["1 2 3 4"]
   tab.press("h")
-  expect chalked(tab) == ["4"]
+  expect chalked(tab) == [4]
 }
 
 test "chalk that's changed after a hint is gone by the next try" {
@@ -70,7 +67,7 @@ test "chalk that's changed after a hint is gone by the next try" {
   tab.click("Chalk car 4")
   tab.press("h")
   tab.click("Chalk car 3")
-  expect chalked(tab) == ["3", "1", "2"]
+  expect chalked(tab) == [3, 1, 2]
   if each(true, false) {
     tab.press("r")
   } else {
@@ -78,10 +75,10 @@ test "chalk that's changed after a hint is gone by the next try" {
     pick(tab, "First Stitch")
   }
 
-  expect chalked(tab) == ["4"]
+  expect chalked(tab) == [4]
   tab.click("Chalk car 2")
   tab.press("r")
-  expect chalked(tab) == ["4", "2"]
+  expect chalked(tab) == [4, 2]
 }
 
 test "a car can be chalked while a finger holds the switch, and the train rolls on" {
@@ -91,17 +88,17 @@ test "a car can be chalked while a finger holds the switch, and the train rolls 
   tab.click("Chalk car 4")
   tab.click("Chalk car 2")
   wait(3500ms)
-  expect tab.texts(css(".manifest .tag")) == ["left", "hold", "hold"]
+  expect tags(tab) == ["left", "hold", "hold"]
 }
 
 test "the hint follows the train into its next lap" {
   tab = open_game("/?train=3-5-1-4-2")
   tab.click("Hint")
-  expect chalked(tab) == ["5", "1", "2"]
+  expect chalked(tab) == [5, 1, 2]
   tab.press("space")
   play_lap(tab, [3, 5, 1, 4, 2], [5, 1, 2])
   expect coach(tab) == "Still on par. This order needs 1 more lap."
-  expect chalked(tab) == ["1", "2", "3", "4"]
+  expect chalked(tab) == [1, 2, 3, 4]
 }
 
 test "a hint partway through a lap keeps par, if the player's own start did" {
@@ -111,16 +108,14 @@ test "a hint partway through a lap keeps par, if the player's own start did" {
   // Sending 3 and 4 left is as good as sending the others.
   play_lap(tab, [3], [3])
   tab.press("h")
-  play_lap(tab, [5, 1, 4, 2], chalked(tab).filter_map(car => car.to_int()))
+  play_lap(tab, [5, 1, 4, 2], chalked(tab))
   expect coach(tab) == "Still on par. This order needs 1 more lap."
 }
 
 test "there's no chalk to follow after the tenth lap" {
   tab = open_game("/")
-  tab.set_frame_rate(4)
   tab.click("Hint")
-  tab.press("space")
-  wait(85s)
+  leave_alone(tab, late_in_lap_ten)
   expect coach(tab) == "That was the last of your 10 laps."
   expect tab.texts(css(".preview b")) == []
 }
@@ -133,8 +128,8 @@ test "however a run goes, its chalk shows for just as long as there's a car to s
   tab.click(button)
   tab.press("space")
   for lap in 0..min(wasted_laps + 1, 10) {
-    if lap > 0 { wait(5600ms) }
-    expect chalked(tab) == ["1"] and tab.texts(css(".preview b")) == ["1 2"]
+    if lap > 0 { wait(between_laps) }
+    expect chalked(tab) == [1] and tab.texts(css(".preview b")) == ["1 2"]
     play_lap(tab, [2, 1], List.filled(if lap < wasted_laps { 0 } else { 1 }, 1))
     expect chalked(tab).is_empty() == (lap == min(wasted_laps, 9))
   }
@@ -148,7 +143,7 @@ test "the hint's tooltip doesn't come up over the switch when Space starts the t
   tab = open_game("/")
   tab.resize(width, height)
   tab.set_frame_rate(10)
-  _ = tab.bounding_box("Hint")  // This moves the test to a real browser.
+  use_real_browser(tab)
   tab.click("Hint")
   tab.press("space")
   wait(5s)
@@ -160,7 +155,7 @@ test "however it's called up, a tooltip shows only while the train is still" {
   (is_by_pointer, is_rolling_first) = (each(true, false), each(true, false))
   tab = open_game("/")
   tab.set_frame_rate(10)
-  _ = tab.bounding_box("Hint")  // This moves the test to a real browser.
+  use_real_browser(tab)
 
   // The second time, Space comes while the tooltip is still waiting to show.
   for rest in [1s, 100ms] {
@@ -232,7 +227,7 @@ test "every run begins with the chalk as it stood before any hint" (moves: Moves
 
   // The model has the chalk for each order of the cars, and a copy from before the run's first
   // hint.
-  var model = Map<List<Text>, List<Text>>(), before_hint: Map<List<Text>, List<Text>>? = none
+  var model = Map<List<Int>, List<Int>>(), before_hint: Map<List<Int>, List<Int>>? = none
   var has_run = false, picked = ["First Stitch"].list()
 
   // Each drawn game starts with a tap and a hint, and ends by looking at both laps of a new run.
@@ -240,8 +235,8 @@ test "every run begins with the chalk as it stood before any hint" (moves: Moves
     var is_new_run = false
     match move {
       :tap(car) => {
-        (tiles, marked) = (tab.texts(css(".car")), chalked(tab))
-        model[tiles] = tiles.filter(tile => marked.has(tile) != (tile == "{car}"))
+        (order, marked) = (tiles(tab), chalked(tab))
+        model[order] = order.filter(other => marked.has(other) != (other == car))
         tab.click("Chalk car {car}")
       }
       :hint => {
@@ -276,7 +271,7 @@ test "every run begins with the chalk as it stood before any hint" (moves: Moves
     }
 
     if tab.attribute("Hint", "aria-pressed") == "false" {
-      expect chalked(tab) == (model.get(tab.texts(css(".car"))) else [])
+      expect chalked(tab) == (model.get(tiles(tab)) else [])
     }
   }
 }

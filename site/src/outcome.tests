@@ -1,6 +1,7 @@
 import test_tabs { BrowserTab, css, wait }
 import ./helpers {
-  coach, is_held, listed_slips, marked_slips, middle, open_game, play_lap, play_to_verdict, thread,
+  coach, is_held, late_in_lap_nine, late_in_lap_ten, leave_alone, listed_slips, longest_run,
+  marked_slips, middle, open_game, play_lap, play_to_verdict, thread, wait_for_verdict,
 }
 
 with test_tabs
@@ -8,14 +9,7 @@ with test_tabs
 // 3 1 4 2 becomes 4 2 3 1, then 4 1 2 3, and then 1 2 3 4.
 fn finish_in_three_laps() -> BrowserTab {
   tab = open_game("/")
-  tab.set_frame_rate(20)
-  tab.press("space")
-  play_lap(tab, [3, 1, 4, 2], [4, 2])
-  wait(5600ms)
-  play_lap(tab, [4, 2, 3, 1], [4, 1])
-  wait(5600ms)
-  play_lap(tab, [4, 1, 2, 3], [1, 2, 3])
-  wait(6s)
+  play_to_verdict(tab, [[4, 2], [4, 1], [1, 2, 3]])
   tab
 }
 
@@ -35,7 +29,7 @@ test "on the screen, each thread runs unbroken from bead to bead, inside the pic
   tab.set_frame_rate(4)
   tab.press("space")
   play_lap(tab, [3, 2, 1], [2])
-  wait(90s)
+  wait(longest_run)
   frame = tab.bounding_box(css(".braid"))
   for car in 1..=3 {
     beads = tab.bounding_boxes(css(".strand[data-car='{car}'] circle"))
@@ -103,7 +97,7 @@ test "a Space that's held to the end doesn't skip the braid, or stick for the ne
   tab.press("space")
   play_lap(tab, [3, 1, 4, 2], [1, 2])
   tab.key_down("space")
-  wait(6s)
+  wait_for_verdict()
   tab.key_repeat("space")
   tab.key_up("space")
   expect tab.is_visible("Right on par!")
@@ -114,11 +108,9 @@ test "a Space that's held to the end doesn't skip the braid, or stick for the ne
 
 test "a train that's left alone stops after ten laps" {
   tab = open_game("/")
-  tab.set_frame_rate(4)
-  tab.press("space")
-  wait(85s)
+  leave_alone(tab, late_in_lap_ten)
   expect coach(tab) == "That was the last of your 10 laps."
-  wait(6s)
+  wait_for_verdict()
   expect tab.is_visible("Still jumbled after 10 laps. It can be done in 1.")
   expect thread(tab, 4) == List.filled(10, "3 right 3")
   expect tab.texts(css(".lost")) == List.filled(10, "lost 1 lap")
@@ -130,9 +122,7 @@ test "with one lap left, the player is told whether that's enough" {
     ("2-4-1-3", "This order needs 2 more laps, and the shift ends sooner."),
   )
   tab = open_game("/?train={code}")
-  tab.set_frame_rate(4)
-  tab.press("space")
-  wait(78s)
+  leave_alone(tab, late_in_lap_nine)
   expect coach(tab) == words
 }
 

@@ -1,6 +1,6 @@
 // What a pause costs.
 import test_tabs { BrowserTab, css, wait }
-import ./helpers { coach, open_game, play_lap, score, set_switch }
+import ./helpers { coach, open_game, play_lap, play_laps, score, set_switch, wait_for_verdict }
 
 with test_tabs
 
@@ -38,7 +38,7 @@ fn sort_with_a_pause(tab: BrowserTab, means: Means) {
   expect coach(tab) == costly_advice
   tab.click("Resume")
   play_lap(tab, [1, 4, 2], [1, 2])
-  wait(6s)
+  wait_for_verdict()
   expect tab.is_visible("You sorted 4 cars in 1 lap. It can't be done in fewer.")
   expect tab.count(css(".award")) == 0 and tab.stored(:local, "logbook") is none
 }
@@ -48,10 +48,9 @@ test "a run that's paused while the train is crossing earns nothing, but the nex
   sort_with_a_pause(tab, each(Means.button, Means.trains, Means.hiding))
   expect tab.is_visible(costly_verdict) and tab.texts(css(".primary")) == ["Try again"]
   tab.click("Try again")
-  tab.press("space")
-  play_lap(tab, [3, 1, 4, 2], [1, 2])
+  play_laps(tab, [[1, 2]])
   expect score(tab)[3] == "1"
-  wait(6s)
+  wait_for_verdict()
   expect tab.name_of(css(".award .stars")) == "3 of 3 stars"
 }
 
@@ -93,7 +92,7 @@ fn make_par_with_pauses(tab: BrowserTab, pauses: [Int], means: Means) -> List<Te
     set_switch(tab, throws.count(it => it <= time) % 2 == 1)
   }
 
-  wait(6s)
+  wait_for_verdict()
   expect tab.is_visible("Right on par!")
   advice
 }

@@ -1,6 +1,9 @@
 // The second half of a double click or a double tap.
 import test_tabs { BrowserTab, css, wait }
-import ./helpers { middle, open_game, play_lap, play_laps, play_to_verdict, score }
+import ./helpers {
+  between_laps, leave_to_verdict, middle, open_game, play_lap, play_laps, play_to_verdict, score,
+  train_name,
+}
 
 with test_tabs
 
@@ -22,7 +25,7 @@ test "a double click on Next train leaves the train waiting for another press" {
   match each(Sequel.all) {
     :third_click => {
       click_at(tab, spot)
-      expect tab.texts(css(".patch h2")) == ["The Milk Run"] and tab.is_visible("Press to start")
+      expect train_name(tab) == "The Milk Run" and tab.is_visible("Press to start")
       expect tab.count(css(".play [aria-pressed=true]")) == 0
       wait(450ms)
       click_at(tab, spot)
@@ -39,7 +42,7 @@ test "two quick clicks on Redo lap still go back twice" {
   tab = open_game("/?train=2-1")
   tab.resize(390, 800)
   play_laps(tab, [[], []])
-  wait(5600ms)
+  wait(between_laps)
   play_lap(tab, [2], [])
   spot = middle(tab.bounding_box("Redo lap"))
   for lap in ["3", "2"] {
@@ -53,14 +56,12 @@ test "a key isn't half of a double click, even with the pointer resting on its b
   set_time_limit(120s)
   tab = open_game("/")
   tab.resize(1280, 800)
-  tab.set_frame_rate(4)
-  tab.press("space")
-  wait(90s)
+  leave_to_verdict(tab)
   expect tab.texts(css(".primary")) == ["Try again"]
   spot = middle(tab.bounding_box("Next train"))
   tab.hover("Next train")
   tab.press_in("Next train", "enter")
   wait(150ms)
   click_at(tab, spot)
-  expect tab.texts(css(".patch h2")) == ["The Milk Run"] and tab.is_visible("Sending right")
+  expect train_name(tab) == "The Milk Run" and tab.is_visible("Sending right")
 }

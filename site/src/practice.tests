@@ -1,8 +1,9 @@
 // Going back to an earlier lap, and practicing from there.
 import test_tabs { BrowserTab, css, wait }
 import ./helpers {
-  coach, listed_slips, marked_slips, open_game, pick, play_lap, play_laps, play_to_verdict,
-  position, score, tiles,
+  between_laps, chalked, coach, leave_to_verdict, listed_slips, marked_slips, open_game, pick,
+  play_lap, play_laps, play_to_verdict, position, score, tags, tiles, use_real_browser,
+  wait_for_verdict,
 }
 
 with test_tabs
@@ -47,7 +48,7 @@ test "each Redo lap goes back one more, and from lap 1 the run earns stars again
   is_by_key = each(true, false)
   tab = open_game(backward_train)
   play_laps(tab, [[7, 5, 3, 1], [5, 1, 6, 2]])
-  wait(5600ms)
+  wait(between_laps)
   play_lap(tab, [5], [])
   for lap, order in reverse [
     [8, 7, 6, 5, 4, 3, 2, 1],
@@ -66,7 +67,7 @@ test "each Redo lap goes back one more, and from lap 1 the run earns stars again
 test "while a lap's first car approaches, Redo lap goes back to the lap before, once for a long press" {
   tab = open_game("/?train=2-1")
   play_laps(tab, [[], []])
-  wait(6s)
+  wait(between_laps + 400ms)
   expect score(tab)[0] == "3"
   tab.key_down("l")
   tab.key_repeat("l")
@@ -93,27 +94,26 @@ test "an earlier score stands, and practice is the only reason for no stars" {
   tab.press("p")
   play_lap(tab, [1, 2, 3, 4], [1, 2, 3, 4])
   expect is_practice(tab)
-  wait(6s)
+  wait_for_verdict()
   expect_practice_verdict(tab, "Right on par!")
   expect tab.stored(:local, "logbook") == `{"fewest_laps":{"3-5-1-4-2":2}}`
 }
 
 test "going back puts the hint away, and treats the chalk as a new run does" {
   tab = open_game("/?train=3-5-1-4-2")
-  chalked = css(".manifest [aria-pressed=true]")
   play_laps(tab, [[5, 1, 2]])
   tab.click("Chalk car 1")
   tab.press("h")
   tab.click("Chalk car 5")
-  wait(5600ms)
+  wait(between_laps)
   play_lap(tab, [5], [])
   if each(false, true) { tab.press("h") }
   tab.press("l")
-  expect tab.attribute("Hint", "aria-pressed") == "false" and tab.texts(chalked) == ["1"]
+  expect tab.attribute("Hint", "aria-pressed") == "false" and chalked(tab) == [1]
   tab.click("Chalk car 2")
   tab.press("r")
   play_laps(tab, [[5, 1, 2]])
-  expect tab.texts(chalked) == ["1", "2"] and not is_practice(tab)
+  expect chalked(tab) == [1, 2] and not is_practice(tab)
 }
 
 test "the kept laps count toward the limit of ten, and L works at the verdict" {
@@ -187,17 +187,17 @@ test "practice runs at its lap's speed, and making par in it doesn't better the 
   // Car 5 is due at 2160 ms, and car 1 at 2700.
   tab.press("space")
   wait(2159ms)
-  expect tab.texts(css(".manifest .tag")) == []
+  expect tags(tab) == []
   wait(2ms)
-  expect tab.texts(css(".manifest .tag")) == ["right"]
+  expect tags(tab) == ["right"]
   tab.key_down("space")
   wait(538ms)
-  expect tab.texts(css(".manifest .tag")) == ["right"]
+  expect tags(tab) == ["right"]
   wait(2ms)
-  expect tab.texts(css(".manifest .tag")) == ["right", "left"]
+  expect tags(tab) == ["right", "left"]
   tab.key_up("space")
   play_lap(tab, [6, 2, 7, 3, 8, 4], [2, 3, 4])
-  wait(6s)
+  wait_for_verdict()
   expect_practice_verdict(tab, "Right on par!")
   expect listed_slips(tab) == ["No slips."] and marked_slips(tab) == [[], [], []]
   tab.click("Try again")
@@ -209,7 +209,7 @@ test "practice runs at its lap's speed, and making par in it doesn't better the 
 test "the keys are still heard after a button that went back is removed or disabled" {
   set_time_limit(120s)
   tab = open_game("/?train=2-1")
-  _ = tab.bounding_box("Hint")  // This moves the test to a real browser.
+  use_real_browser(tab)
   play_to_verdict(tab, [[], [], [1]])
   tab.press_in("Practice from lap 3", "enter")
   tab.press("l")
@@ -232,10 +232,8 @@ test "the help explains slips and practice, and gives the key" {
 
 test "a practice run's verdict offers the later laps, each at its own speed" {
   tab = open_game("/")
-  tab.set_frame_rate(4)
   for (lap, speed) in [("4", "1.8×"), ("10", "2.6×")] {
-    tab.press("space")
-    wait(90s)
+    leave_to_verdict(tab)
     tab.click("Practice from lap {lap}")
     expect score(tab) == [lap, "1", speed]
   }

@@ -1,26 +1,21 @@
 import test_tabs { BrowserTab, css, open_blank_tab, open_tab, wait }
-import ./helpers { open_game, play_lap, score }
+import ./helpers { between_laps, open_game, play_lap, play_laps, score, wait_for_verdict }
 
 with test_tabs
 
 const first_train = "/?train=3-1-4-2"
 
 fn sort_first_train(tab: BrowserTab, wasted_laps: Int = 0) {
-  tab.set_frame_rate(10)
-  tab.press("space")
-  for _ in 0..wasted_laps {
-    play_lap(tab, [3, 1, 4, 2], [])
-    wait(5600ms)
-  }
-
-  play_lap(tab, [3, 1, 4, 2], [1, 2])
+  var plan = List.filled(wasted_laps, List<Int>())
+  plan.push([1, 2])
+  play_laps(tab, plan)
 }
 
 test "par earns three stars, one over earns two, and any other finish earns one" {
   (wasted_laps, stars) = each((0, 3), (1, 2), (2, 1))
   tab = open_game("/")
   sort_first_train(tab, wasted_laps: wasted_laps)
-  wait(6s)
+  wait_for_verdict()
   expect tab.name_of(css(".award .stars")) == "{stars} of 3 stars"
   tab.click("Trains")
   expect tab.name_of(css("li:nth-child(1) .stars")) == "{stars} of 3 stars"
@@ -38,10 +33,8 @@ test "a score is saved without waiting for the braid, and the next visit moves o
 
 test "a score of several laps is kept for the train that was set, and not for an order on the way" {
   tab = open_game("/?train=3-5-1-4-2")
-  tab.set_frame_rate(10)
-  tab.press("space")
-  play_lap(tab, [3, 5, 1, 4, 2], [5, 1, 2])
-  wait(5600ms)
+  play_laps(tab, [[5, 1, 2]])
+  wait(between_laps)
   expect tab.stored(:local, "logbook") is none
   play_lap(tab, [5, 1, 2, 3, 4], [1, 2, 3, 4])
   expect tab.stored(:local, "logbook") == `{"fewest_laps":{"3-5-1-4-2":2}}`
@@ -66,7 +59,7 @@ test "a run with a hint earns nothing, even if the hint was put away, but the ne
   tab.click("Hint")
   tab.click("Hint")
   sort_first_train(tab)
-  wait(6s)
+  wait_for_verdict()
   expect tab.is_visible("You had a hint. Sort it without one to earn stars.")
   tab.click("Try again")
   expect score(tab).size == 3
@@ -74,19 +67,17 @@ test "a run with a hint earns nothing, even if the hint was put away, but the ne
 
   // Asking for a hint once the train is sorted costs nothing.
   tab.press("h")
-  wait(6s)
+  wait_for_verdict()
   expect tab.name_of(css(".award .stars")) == "3 of 3 stars"
 }
 
 test "a hint in a later lap costs the score too, and isn't left showing for the next try" {
   tab = open_game("/")
-  tab.set_frame_rate(10)
-  tab.press("space")
-  play_lap(tab, [3, 1, 4, 2], [])
-  wait(5600ms)
+  play_laps(tab, [[]])
+  wait(between_laps)
   tab.press("h")
   play_lap(tab, [3, 1, 4, 2], [1, 2])
-  wait(6s)
+  wait_for_verdict()
   expect tab.is_visible("1 over par") and tab.stored(:local, "logbook") is none
   tab.click("Try again")
   expect tab.count(css(".chalk")) == 0 and tab.attribute("Hint", "aria-pressed") == "false"
@@ -98,7 +89,7 @@ test "the game can be played when what's saved is damaged and the storage is ful
   tab.set_storage_full(true)
   tab.visit("/")
   sort_first_train(tab)
-  wait(6s)
+  wait_for_verdict()
   expect tab.is_visible("Right on par!")
 }
 

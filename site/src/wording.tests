@@ -1,5 +1,5 @@
 import test_tabs { wait }
-import ./helpers { coach, open_game, play_lap }
+import ./helpers { between_laps, coach, open_game, play_lap, play_laps }
 import ./train { any_train }
 
 test "the advice says that par has slipped away as soon as it has, even in the first lap"
@@ -20,10 +20,8 @@ test "the advice says that par has slipped away as soon as it has, even in the f
 test "in a later lap, the first car can keep par or lose it" with test_tabs {
   goes_left = each(false, true)
   tab = open_game("/?train=8-7-6-5-4-3-2-1")
-  tab.set_frame_rate(10)
-  tab.press("space")
-  play_lap(tab, [8, 7, 6, 5, 4, 3, 2, 1], [7, 5, 3, 1])
-  wait(5600ms)
+  play_laps(tab, [[7, 5, 3, 1]])
+  wait(between_laps)
   play_lap(tab, [7], List.filled(if goes_left { 1 } else { 0 }, 7))
   expect coach(tab)
     == if goes_left {
