@@ -1,4 +1,4 @@
-// Taps that are made while another finger is on the screen.
+// Presses on a button while something else happens, such as a second finger on the screen.
 import test_tabs { BrowserTab, css, role, wait }
 import ./helpers { chalked, coach, is_held, middle, open_game }
 
@@ -17,6 +17,11 @@ fn start_on_phone() -> BrowserTab {
   tab
 }
 
+fn tap_beside_thumb(tab: BrowserTab, target: Str) {
+  tab.finger_down(target, 15.0, 15.0, finger: tapper)
+  tab.finger_up(finger: tapper)
+}
+
 fn land_both(tab: BrowserTab, button: Str, switch: Str = "#switch") {
   tab.finger_down(button, 15.0, 15.0, finger: tapper)
   wait(50ms)
@@ -28,51 +33,19 @@ fn lift_both(tab: BrowserTab, first: Int) {
   expect is_held(tab) == (first == tapper and tab.count(role(:dialog)) == 0)
   tab.finger_up(finger: tapper + thumb - first)
   wait(200ms)
-}
-
-test "a tap on Pause counts though the other thumb presses the switch during it" {
-  set_time_limit(120s)
-  tab = start_on_phone()
-  land_both(tab, "Pause", each("#switch", ".ground"))
-  lift_both(tab, each(tapper, thumb))
-  expect tab.is_visible("Press to go on")
-}
-
-test "so does a tap on a tile or on Trains" {
-  set_time_limit(120s)
-  (tab, first) = (start_on_phone(), each(tapper, thumb))
-  land_both(tab, "Chalk car 1")
-  lift_both(tab, first)
-  expect chalked(tab) == [1]
-  expect tab.is_visible("Sending right")
-  land_both(tab, "Trains")
-  lift_both(tab, first)
-  expect tab.is_visible("Pick a train")
-}
-
-test "Resume doesn't pause a train that the other thumb resumed, and nor does a slide off Pause" {
-  set_time_limit(120s)
-  (tab, first) = (start_on_phone(), each(tapper, thumb))
-  tab.tap("Pause")
-  land_both(tab, "Resume")
-  lift_both(tab, first)
-  expect tab.is_visible("Sending right")
-  land_both(tab, "Pause")
-  tab.finger_move("Pause", -100.0, -100.0, finger: tapper)
-  lift_both(tab, first)
-  expect tab.is_visible("Sending right")
+  expect not is_held(tab)
 }
 
 type Motion = waiting | rolling | paused
 
-table Control | selector: Str {
-  pause       | ".run-buttons button:first-child"
-  start_over  | ".run-buttons button:last-child"
-  tile        | "[aria-label='Chalk car 4']"
-  hint        | ".hint"
-  trains      | "main > header button:nth-of-type(1)"
-  help        | "main > header button:nth-of-type(2)"
-  sound       | "[aria-label=Sound]"
+table Control | selector: Str                         | opens: Str {
+  pause       | ".run-buttons button:first-child"     | ""
+  start_over  | ".run-buttons button:last-child"      | ""
+  tile        | "[aria-label='Chalk car 4']"          | ""
+  hint        | ".hint"                               | ""
+  trains      | "main > header button:nth-of-type(1)" | "Pick a train"
+  help        | "main > header button:nth-of-type(2)" | "How to play"
+  sound       | "[aria-label=Sound]"                  | ""
 }
 
 fn motion(tab: BrowserTab) -> Motion {
@@ -116,11 +89,41 @@ test "any button does once what it said, whichever finger lands or lifts first" 
 
       lift_both(tab, first_up)
       expect tab.count(role(:dialog)) == if control is :trains | :help { 1 } else { 0 }
+      expect tab.texts(css(".panel h2")).join("") == control.opens
       tab.press("escape")
       expect motion(tab) == after_tap(control, if first_down == tapper { before } else { :rolling })
       expect is_on(tab, control) == (control is :tile | :hint | :sound and not was_on)
+      if control == :tile { expect chalked(tab).all(car => car == 4) }
     }
   }
+}
+
+test "a touch presses any button once, as a click does, whether or not a finger holds the switch" {
+  set_time_limit(180s)
+  button = each("Chalk car 4", "Hint", "Pause", "Start over", "Trains", "How to play", "Sound")
+  is_holding = each(false, true)
+  screens = ["mouse", "finger"].map(pointer => {
+    tab = open_game("/", browser: pointer)
+    tab.finger_down(css("#switch"), 100.0, 30.0, finger: thumb)
+    if not is_holding { tab.finger_up(finger: thumb) }
+    wait(100ms)
+    before = tab.screen()
+    if pointer == "mouse" { tab.click(button) } else { tap_beside_thumb(tab, button) }
+    after = tab.screen()
+    expect after != before
+    tab.close()
+    after
+  })
+
+  expect screens[0] == screens[1]
+}
+
+test "a tap counts as well if the thumb lands on the yard during it" {
+  set_time_limit(120s)
+  tab = start_on_phone()
+  land_both(tab, "Pause", ".ground")
+  lift_both(tab, each(tapper, thumb))
+  expect motion(tab) == :paused
 }
 
 test "a button whose job a key has done since the press began doesn't undo it" {
@@ -165,6 +168,17 @@ test "a tap counts though its tile's car passes, or its button moves, before the
   expect motion(tab) == :waiting
 }
 
+test "Redo lap goes back just one lap when the thumb comes first" {
+  set_time_limit(120s)
+  tab = open_game("/?train=2-1")
+  tab.set_frame_rate(5)
+  tab.finger_down(css("#switch"), 100.0, 30.0, finger: thumb)
+  wait(13s)
+  tap_beside_thumb(tab, "Redo lap")
+  wait(1s)
+  expect coach(tab).starts_with("Practice from lap 2.") and tab.is_visible("Press to start")
+}
+
 test "Redo lap goes back just one lap when the thumb comes second" {
   set_time_limit(120s)
   tab = open_game("/?train=2-1")
@@ -200,6 +214,29 @@ test "a thumb that's left where the switch was keeps no tap from the verdict or 
     tab.finger_up(finger: tapper)
     expect tab.screen() != before
   }
+}
+
+test "when the thumb comes first, a tap on a disabled button does nothing, and nor does a slide" {
+  set_time_limit(120s)
+  tab = open_game("/")
+  tab.set_frame_rate(5)
+  tab.finger_down(css("#switch"), 100.0, 30.0, finger: thumb)
+  wait(3500ms)
+  before = tab.screen()
+  tap_beside_thumb(tab, css(".manifest li:first-child"))
+  tab.finger_down("Start over", 15.0, 15.0, finger: tapper)
+  tab.finger_move("Start over", 15.0, -80.0, finger: tapper)
+  tab.finger_up(finger: tapper)
+  expect tab.screen() == before
+}
+
+test "when the thumb comes second, a slide off the button does nothing either" {
+  set_time_limit(120s)
+  tab = start_on_phone()
+  land_both(tab, "Pause")
+  tab.finger_move("Pause", -100.0, -100.0, finger: tapper)
+  lift_both(tab, each(tapper, thumb))
+  expect motion(tab) == :rolling
 }
 
 test "a finger that has slid off a button keeps no hold from the switch" {

@@ -1,66 +1,7 @@
-import test_tabs { BrowserTab, css, role, wait }
-import ./helpers { coach, is_held, open_game, use_real_browser, wait_until_past }
+import test_tabs { css, role, wait }
+import ./helpers { is_held, open_game, use_real_browser, wait_until_past }
 
 with test_tabs
-
-fn touch(tab: BrowserTab, target: Str) {
-  tab.finger_down(target, 15.0, 15.0, finger: 2)
-  tab.finger_up(finger: 2)
-}
-
-test "one thumb can pause while the other holds the switch" {
-  set_time_limit(120s)
-  tab = open_game("/")
-  tab.finger_down(css("#switch"), 100.0, 30.0)
-  wait(1s)
-  touch(tab, "Pause")
-  expect tab.is_visible("Press to go on")
-}
-
-test "a touch presses any button once, as a click does, whether or not a finger holds the switch" {
-  set_time_limit(180s)
-  button = each("Chalk car 4", "Hint", "Pause", "Start over", "Trains", "How to play", "Sound")
-  is_holding = each(false, true)
-  screens = ["mouse", "finger"].map(pointer => {
-    tab = open_game("/", browser: pointer)
-    tab.finger_down(css("#switch"), 100.0, 30.0)
-    if not is_holding { tab.finger_up() }
-    wait(100ms)
-    before = tab.screen()
-    if pointer == "mouse" { tab.click(button) } else { touch(tab, button) }
-    after = tab.screen()
-    expect after != before
-    tab.close()
-    after
-  })
-
-  expect screens[0] == screens[1]
-}
-
-test "one thumb can redo a lap while the other holds the switch, and goes back just one" {
-  set_time_limit(120s)
-  tab = open_game("/?train=2-1")
-  tab.set_frame_rate(5)
-  tab.finger_down(css("#switch"), 100.0, 30.0)
-  wait(13s)
-  touch(tab, "Redo lap")
-  wait(1s)
-  expect coach(tab).starts_with("Practice from lap 2.") and tab.is_visible("Press to start")
-}
-
-test "a second finger presses nothing if the button is disabled, or if it slides away" {
-  set_time_limit(120s)
-  tab = open_game("/")
-  tab.set_frame_rate(5)
-  tab.finger_down(css("#switch"), 100.0, 30.0)
-  wait(3500ms)
-  before = tab.screen()
-  touch(tab, css(".manifest li:first-child"))
-  tab.finger_down("Start over", 15.0, 15.0, finger: 2)
-  tab.finger_move("Start over", 15.0, -80.0, finger: 2)
-  tab.finger_up(finger: 2)
-  expect tab.screen() == before
-}
 
 test "a Space that's held to the end doesn't scroll the verdict away" {
   set_time_limit(120s)

@@ -1,8 +1,5 @@
 import test_tabs { BrowserTab, css, wait }
-import ./helpers {
-  chalked, leave_to_verdict, middle, open_game, pick, play_to_verdict, score, tags, tiles,
-  wait_out_double_press,
-}
+import ./helpers { chalked, leave_to_verdict, middle, open_game, pick, play_to_verdict, score, tags, tiles, wait_out_double_press }
 
 with test_tabs
 
