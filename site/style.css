@@ -69,12 +69,6 @@ main.rolling { touch-action: none; }
   .tip { translate: 0 -1.6rem; }
 }
 
-/* A notice comes just as the player reaches for the big button, so it keeps clear of the controls. */
-main:has(#switch) .toasts { --toasts-inset: 3.6rem auto auto 1rem; }
-
-/* No notice keeps a press from a rolling train. Those in #notices are Stet's own. */
-main.rolling .toasts, main.rolling ~ #notices { display: none; }
-
 /* On a small screen a button shows just its icon, and keeps its words for screen readers. */
 @media (orientation: portrait), (max-width: 896px), (max-height: 576px) {
   :root { --rems-across: 44; }

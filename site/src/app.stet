@@ -1,15 +1,14 @@
 import browser
 import icons { Icon }
-import notices
 import widgets/shortcuts { Command }
-import widgets/toasts
 import widgets/tooltips
 import ./button { Button }
+import ./calendar
 import ./controls
 import ./departures { Departures }
-import ./dispatcher
 import ./game
 import ./help { Help }
+import ./notices { NoticeList }
 import ./outcome { Outcome }
 import ./play { Play }
 import ./pointers
@@ -39,7 +38,7 @@ var open_panel: OpenPanel? = none
 
 fn open(panel: OpenPanel) {
   game.step_away()
-  dispatcher.check_date()
+  calendar.check_date()
   @open_panel = panel
 }
 
@@ -79,17 +78,6 @@ fn key_down(event: KeyEvent) {
   }
 }
 
-// The style sheet hides any that come while the train rolls, until it stops.
-task put_notices_away {
-  run while game.is_rolling
-
-  for notice in notices.all { notice.choose(:dismiss) }
-
-  // A toast can't be taken back, except by its own button.
-  dismiss = ".toast-dismiss"
-  for index in reverse 0..Window.find(dismiss, "").size { Window.click_match(dismiss, index) }
-}
-
 view Page() {
   <main
     class.rolling={game.is_rolling}
@@ -125,6 +113,6 @@ view Page() {
       <Help on.close={@open_panel = none}><shortcuts.Sheet commands={commands}/></Help>
     }
     <tooltips.Tooltips popup_class="tip"/>
-    <toasts.ToastList/>
+    <NoticeList/>
   </main>
 }

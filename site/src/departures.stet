@@ -1,6 +1,7 @@
 // The board from which a train is picked.
 import icons { Icon }
 import ./button { Button }
+import ./calendar
 import ./dispatcher
 import ./game
 import ./paint
@@ -22,7 +23,7 @@ pub view Departures(on.close) {
       }
       <Departure
         name="Today's Train"
-        listed={timetable.daily(dispatcher.today)}
+        listed={timetable.daily(calendar.today)}
         on.pick={on.close()}
       />
       <li class="shuffle">
@@ -46,7 +47,7 @@ pub view Departures(on.close) {
         <Button
           brings_new_run
           on.press={
-            dispatcher.send_shuffled(@shuffle_size, @shuffle_par)
+            dispatcher.choose_shuffled(@shuffle_size, @shuffle_par)
             on.close()
           }
         >
@@ -64,7 +65,7 @@ view Departure(name: Str, listed: Train, on.pick) {
       aria-current={if listed == game.current.start { "true" }}
       brings_new_run
       on.press={
-        dispatcher.send(listed)
+        dispatcher.choose(listed)
         on.pick()
       }
     >

@@ -1,16 +1,19 @@
 import test_tabs { BrowserTab, css, wait }
-import ./helpers { chalked, leave_to_verdict, middle, open_game, pick, play_to_verdict, score, tags, tiles, wait_out_double_press }
+import ./helpers {
+  chalked, leave_to_verdict, middle, open_game, pick, play_to_verdict, score, tags, tiles,
+  wait_out_double_press,
+}
 
 with test_tabs
 
-fn choose(tab: BrowserTab, size: Int, wanted: Str) {
+fn set_choices(tab: BrowserTab, size: Int, wanted: Str) {
   tab.click("Trains")
   tab.type("Cars to shuffle", "{size}")
   tab.type("Par", wanted)
 }
 
 fn shuffle(tab: BrowserTab, size: Int, wanted: Str) {
-  choose(tab, size, wanted)
+  set_choices(tab, size, wanted)
   tab.click("Shuffle")
   wait_out_double_press()
 }
@@ -116,7 +119,7 @@ test "going back to Any deals any par, with no notice" {
 
 test "today's train is the same whatever par is chosen" {
   tab = open_game("/")
-  choose(tab, 8, each("Any", "1", "2", "3", "4"))
+  set_choices(tab, 8, each("Any", "1", "2", "3", "4"))
   tab.click(css(".departure", showing: "Today's Train"))
   expect tiles(tab) == [2, 3, 4, 5, 8, 6, 1, 9, 7, 10]
 }
@@ -148,7 +151,7 @@ test "the cars, the par and Shuffle fit a small window, and the notice covers no
 test "the next train has the par of the last, whatever is chosen on the board" {
   set_time_limit(120s)
   tab = open_game("/")
-  choose(tab, 8, "1")
+  set_choices(tab, 8, "1")
   tab.click("Close")
   pick(tab, "The Great Snarl")
   leave_to_verdict(tab)
@@ -179,7 +182,7 @@ test "after the only train with its par, the next has a lower one, and a notice"
 
 test "a named train is still followed by the next, whatever par is chosen" {
   tab = open_game("/")
-  choose(tab, 8, "4")
+  set_choices(tab, 8, "4")
   tab.click(css(".departure", showing: "The Milk Run"))
   play_to_verdict(tab, [[1, 2, 3]])
   tab.click("Next train")

@@ -70,9 +70,9 @@ pub fn step_away() {
   @hands = []
 }
 
-pub fn start_over() { load(@current.start) }
+pub fn start_over() { start_run(@current.start) }
 
-pub fn load(start: Train) { begin(Run(start)) }
+pub fn start_run(start: Train) { begin(Run(start)) }
 
 pub fn go_back(number: LapNumber) { begin(@current.back_to(number)) }
 

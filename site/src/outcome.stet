@@ -5,6 +5,7 @@ import ./braid { Braid }
 import ./button { Button }
 import ./dispatcher
 import ./game
+import ./link
 import ./logbook { stars_for }
 import ./slips { par_run }
 import ./stars { Stars }
@@ -33,13 +34,13 @@ pub view Outcome() {
       }
       <p class="summary">{wording.summary(game.current)}</p>
       <div class="choices">
-        <Button class.primary={@made_par} brings_new_run on.press={dispatcher.send_next()}>
+        <Button class.primary={@made_par} brings_new_run on.press={dispatcher.choose_next()}>
           <Icon name={icons.arrow_right}/>"Next train"
         </Button>
         <Button class.primary={not @made_par} brings_new_run on.press={game.start_over()}>
           <Icon name={icons.rotate_ccw}/>"Try again"
         </Button>
-        <Button on.press={dispatcher.copy_link()}><Icon name={icons.link}/>"Copy a link"</Button>
+        <Button on.press={link.copy_to_clipboard()}><Icon name={icons.link}/>"Copy a link"</Button>
       </div>
     </section>
     <section class="sampler">
