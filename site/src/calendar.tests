@@ -1,11 +1,51 @@
-// Which train is called today's, on a page that's left open.
+// Today's Train: which one it is, and when it stops being called that.
 import clock { FakeClock }
 import test_tabs { BrowserTab, css, wait }
+import time
+import ./timetable
 import ./helpers {
-  chalked, leave_to_verdict, longest_run, open_game, pick, play_to_verdict, tiles, train_name,
+  cars_in_yard, chalked, leave_to_verdict, longest_run, open_game, pick, play_to_verdict,
+  set_choices, tiles, train_name,
 }
 
 with test_tabs
+
+test "today's train is the same for everyone, and changes overnight" {
+  (mine, yours) = (open_game("/"), open_game("/", browser: "phone"))
+  pick(mine, "Today's Train")
+  pick(yours, "Today's Train")
+  expect cars_in_yard(mine) == cars_in_yard(yours)
+  wait(24h)
+  pick(mine, "Today's Train")
+  expect cars_in_yard(mine) != cars_in_yard(yours) and train_name(mine) == "Today's Train"
+}
+
+test "today's train is the same whatever par is chosen" {
+  tab = open_game("/")
+  set_choices(tab, 8, each("Any", "1", "2", "3", "4"))
+  tab.click(css(".departure", showing: "Today's Train"))
+  expect tiles(tab) == [2, 3, 4, 5, 8, 6, 1, 9, 7, 10]
+}
+
+pub fn train_for(day: Str) -> Text {
+  timetable.code(timetable.daily(time.Date.parse(day) else panic("{day} isn't a date")))
+}
+
+// A page's clock starts just after 09:00 UTC on 2027-03-01.
+test "today's train changes at the player's own midnight" {
+  (zone, until_midnight, day, next_day) = each(
+    ("Pacific/Honolulu", 1h, "2027-02-28", "2027-03-01"),
+    ("Pacific/Kiritimati", 1h, "2027-03-01", "2027-03-02"),
+    ("Asia/Kathmandu", 9h + 15m, "2027-03-01", "2027-03-02"),
+  )
+  tab = open_game("/", zone: zone)
+  wait(until_midnight - 2m)
+  pick(tab, "Today's Train")
+  expect cars_in_yard(tab) == train_for(day)
+  wait(2m)
+  pick(tab, "Today's Train")
+  expect cars_in_yard(tab) == train_for(next_day) and cars_in_yard(tab) != train_for(day)
+}
 
 // This is 23:50 UTC on 2027-01-08.
 const late_evening = 1_799_452_200_000

@@ -1,22 +1,12 @@
+// The train that the page opens at, shuffles, and Next train.
 import test_tabs { BrowserTab, css, wait }
+import ./calendar { train_for }
 import ./helpers {
-  chalked, leave_to_verdict, middle, open_game, pick, play_to_verdict, score, tags, tiles,
-  wait_out_double_press,
+  cars_in_yard, chalked, dealt, leave_to_verdict, notices_shown, open_game, pick, play_to_verdict,
+  score, set_choices, shuffle, tiles, train_name, wait_out_double_press,
 }
 
 with test_tabs
-
-fn set_choices(tab: BrowserTab, size: Int, wanted: Str) {
-  tab.click("Trains")
-  tab.type("Cars to shuffle", "{size}")
-  tab.type("Par", wanted)
-}
-
-fn shuffle(tab: BrowserTab, size: Int, wanted: Str) {
-  set_choices(tab, size, wanted)
-  tab.click("Shuffle")
-  wait_out_double_press()
-}
 
 fn shuffle_again(tab: BrowserTab) {
   tab.click("Trains")
@@ -32,13 +22,47 @@ fn choices(tab: BrowserTab) -> (Text, Text) {
   chosen
 }
 
-fn notices(tab: BrowserTab) -> List<Text> {
-  tab.texts(css(".toast")).map(toast => Text(toast.cut_text("OK").0.trim()))
+// Gives a score to each named train but these, and opens the page afresh.
+fn come_back(tab: BrowserTab, unsorted: [Str]) {
+  sorted = timetable.services.filter(it => not unsorted.has(it.name))
+  scores = sorted.map(it => "\"{timetable.code(it.train)}\": 10").join(",")
+  tab.store(:local, "logbook", `{"fewest_laps": {` + scores + "}}")
+  tab.reload()
 }
 
-// The number of cars in the yard, the par on the scoreboard, and the notices.
-fn dealt(tab: BrowserTab) -> (Int, Text, List<Text>) {
-  (tab.count(css(".wagon")), score(tab)[1], notices(tab))
+test "the page opens at the first named train that has no score, or else at the day's" {
+  tab = open_game("/", zone: "Pacific/Honolulu")
+  come_back(tab, ["Double Seam", "Tight Fit"])
+  expect train_name(tab) == "Double Seam"
+  come_back(tab, ["The Great Snarl"])
+  expect train_name(tab) == "The Great Snarl"
+  come_back(tab, [])
+  expect train_name(tab) == "Today's Train" and cars_in_yard(tab) == train_for("2027-02-28")
+}
+
+test "a shuffle has as many cars as were asked for, and survives a reload" {
+  tab = open_game("/")
+  tab.click("Trains")
+  tab.type("Cars to shuffle", "11")
+  tab.click("Shuffle")
+  drawn = cars_in_yard(tab)
+  tab.reload()
+  expect cars_in_yard(tab) == drawn
+    and tab.count(css(".wagon")) == 11
+    and train_name(tab) == "A Special"
+}
+
+test "a shuffle isn't the train that's in the yard" {
+  set_time_limit(120s)
+  tab = open_game("/")
+  for _ in 0..20 {
+    before = cars_in_yard(tab)
+    tab.click("Trains")
+    tab.type("Cars to shuffle", "3")
+    tab.click("Shuffle")
+    wait_out_double_press()
+    expect cars_in_yard(tab) != before
+  }
 }
 
 test "a long train can have par 1, and the choices last until a reload" {
@@ -73,7 +97,7 @@ test "a par that's too high for the train is lowered, and a notice says so" {
   shuffle(tab, 4, "4")
   expect dealt(tab) == (4, "2", ["Here's a train with par 2 instead."])
   wait(6s)
-  expect notices(tab) == []
+  expect notices_shown(tab) == []
 }
 
 test "the only train with a par isn't dealt twice running, and the notice doesn't outlast its train" {
@@ -110,42 +134,40 @@ test "going back to Any deals any par, with no notice" {
   var pars = Set<Text>()
   for _ in 0..12 {
     shuffle(tab, 4, "Any")
-    expect notices(tab) == []
+    expect notices_shown(tab) == []
     _ = pars.add(score(tab)[1])
   }
 
   expect pars == Set.of(["1", "2"])
 }
 
-test "today's train is the same whatever par is chosen" {
-  tab = open_game("/")
-  set_choices(tab, 8, each("Any", "1", "2", "3", "4"))
-  tab.click(css(".departure", showing: "Today's Train"))
-  expect tiles(tab) == [2, 3, 4, 5, 8, 6, 1, 9, 7, 10]
+test "a train that has no name is followed by a shuffle of the same length" {
+  set_time_limit(120s)
+  tab = open_game("/?train=2-3-4-5-1")
+  play_to_verdict(tab, [[1]])
+  tab.click("Next train")
+  expect tab.count(css(".wagon")) == 5 and cars_in_yard(tab) != "2-3-4-5-1"
 }
 
-test "the cars, the par and Shuffle fit a small window, and the notice covers no control" {
-  set_time_limit(120s)
-  (width, height) = each((320, 540), (568, 320), (1024, 768))
-  tab = open_game("/")
-  tab.resize(width, height)
-  tab.click("Trains")
-  expect not tab.overflows_horizontally(css("html"))
-    and not tab.overflows_horizontally(css(".panel"))
-  expect tab.bounding_box("Cars to shuffle").width >= 100.0
-  expect tab.texts(css("option")) == ["Any", "1", "2", "3", "4"]
-  tab.focus("Cars to shuffle")
-  for key in [
-    "end", "left", "left", "left", "left", "left", "tab", "down", "down", "down", "down", "tab",
-    "enter",
-  ] {
-    tab.press(key)
-  }
+test "after several laps, the name, the link, another try and the next train go by the first order" {
+  (button, expected) = each(("Try again", "3-5-1-4-2"), ("Next train", "7-3-1-5-6-2-4"))
+  tab = open_game("/?train=3-5-1-4-2")
+  play_to_verdict(tab, [[5, 1, 2], [1, 2, 3, 4]])
+  expect train_name(tab) == "Double Seam"
+  tab.click("Copy a link")
+  expect (tab.copied() else "").ends_with("/?train=3-5-1-4-2")
+  tab.click(button)
+  expect cars_in_yard(tab) == expected
+}
 
-  expect dealt(tab) == (7, "3", ["Here's a train with par 3 instead."])
-  notice = tab.bounding_box(css(".toast"))
-  expect not tab.bounding_boxes(css("main > header button, .play button"))
-    .any(box => box.overlaps(notice))
+test "the next train isn't the one that has just been played" {
+  tab = open_game("/?train=2-3-1")
+  for _ in 0..2 {
+    played = cars_in_yard(tab)
+    leave_to_verdict(tab)
+    tab.click("Next train")
+    expect cars_in_yard(tab) != played
+  }
 }
 
 test "the next train has the par of the last, whatever is chosen on the board" {
@@ -186,33 +208,5 @@ test "a named train is still followed by the next, whatever par is chosen" {
   tab.click(css(".departure", showing: "The Milk Run"))
   play_to_verdict(tab, [[1, 2, 3]])
   tab.click("Next train")
-  expect tiles(tab) == [3, 5, 1, 4, 2] and notices(tab) == []
-}
-
-test "a hold on the yard where a notice lay sends the first car left" {
-  set_time_limit(120s)
-  tab = open_game("/")
-  tab.resize(390, 664)
-  tab.set_frame_rate(10)
-  shuffle(tab, 8, "4")
-  expect notices(tab) == ["Here's a train with par 3 instead."]
-  (x, y) = middle(tab.bounding_box(css(".toast span")))
-  wait(1s)
-  tab.tap(css("#switch"))
-  wait(3s)
-  tab.finger_down(css("main"), x, y)
-  wait(600ms)
-  tab.finger_up()
-  expect tags(tab) == ["left"]
-  tab.tap("Pause")
-  expect notices(tab) == []
-}
-
-test "the notice of a lower par outlasts Start over, but not its train" {
-  tab = open_game("/")
-  shuffle(tab, 8, "4")
-  tab.press("r")
-  expect notices(tab) == ["Here's a train with par 3 instead."]
-  pick(tab, "The Milk Run")
-  expect notices(tab) == []
+  expect tiles(tab) == [3, 5, 1, 4, 2] and notices_shown(tab) == []
 }

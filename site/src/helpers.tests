@@ -29,6 +29,13 @@ pub fn use_real_browser(tab: BrowserTab) { _ = tab.bounding_box(css("main")) }
 // The name on the scoreboard, or at the verdict.
 pub fn train_name(tab: BrowserTab) -> Text { tab.texts(css(".patch h2, .service")).join("") }
 
+// The cars in the yard's drawing, written as in a link.
+pub fn cars_in_yard(tab: BrowserTab) -> Text { tab.texts(css(".wagon")).join("-") }
+
+pub fn notices_shown(tab: BrowserTab) -> List<Text> {
+  tab.texts(css(".toast")).map(toast => Text(toast.cut_text("OK").0.trim()))
+}
+
 pub fn score(tab: BrowserTab) -> List<Text> { tab.texts(css(".patch dd")) }
 pub fn coach(tab: BrowserTab) -> Text { tab.texts(css(".coach")).join("") }
 pub fn is_held(tab: BrowserTab) -> Bool { tab.attribute(css("#switch"), "aria-pressed") == "true" }
@@ -45,6 +52,24 @@ pub fn pick(tab: BrowserTab, title: Str) {
   tab.click("Trains")
   tab.click(css(".departure", showing: title))
   wait_out_double_press()
+}
+
+// Opens "Trains", and chooses the number of cars and the par for a shuffle.
+pub fn set_choices(tab: BrowserTab, size: Int, wanted: Str) {
+  tab.click("Trains")
+  tab.type("Cars to shuffle", "{size}")
+  tab.type("Par", wanted)
+}
+
+pub fn shuffle(tab: BrowserTab, size: Int, wanted: Str) {
+  set_choices(tab, size, wanted)
+  tab.click("Shuffle")
+  wait_out_double_press()
+}
+
+// The number of cars in the yard, the par on the scoreboard, and the notices.
+pub fn dealt(tab: BrowserTab) -> (Int, Text, List<Text>) {
+  (tab.count(css(".wagon")), score(tab)[1], notices_shown(tab))
 }
 
 pub fn middle(box: BoundingBox) -> (F64, F64) {
