@@ -6,12 +6,13 @@ import ./button { Button }
 import ./calendar
 import ./controls
 import ./departures { Departures }
+import ./double_press
+import ./fingers
 import ./game
 import ./help { Help }
 import ./notices { NoticeList }
 import ./outcome { Outcome }
 import ./play { Play }
-import ./pointers
 import ./saved
 
 // A press or a release only counts once the train has caught up with it. No page test can check
@@ -83,10 +84,11 @@ view Page() {
     class.rolling={game.is_rolling}
     on.mount={
       listen_for_switch_keys()
-      pointers.listen()
+      fingers.listen()
+      double_press.listen()
     }
     on.keydown={key_down(event)}
-    on.pointerdown={pointers.judge(event)}
+    on.pointerdown={double_press.judge(event)}
     on.pointerup={controls.lift(event)}
     on.pointercancel={controls.lift(event)}
   >

@@ -1,5 +1,6 @@
 // A button that works whatever else happens while it's being pressed.
-import ./pointers
+import ./double_press
+import ./fingers
 
 // A finger that moves less than this many pixels hasn't slid, even if it was just off the button.
 const wobble = 10.0
@@ -11,7 +12,7 @@ data Landing { event: PointerEvent, was_disabled: Bool, was_on: Bool }
 // which is the opposite of `is_on` as it was when the press began.
 //
 // One that `brings_new_run` goes away and leaves the game under the pointer, so the second half of
-// a double press on it is ignored.
+// a double press on it is ignored, as double_press.stet explains.
 pub view Button(
   disabled: Bool = false,
   is_on: Bool = false,
@@ -26,7 +27,7 @@ pub view Button(
 
   fn press(began: Landing) {
     if began.was_disabled { return }
-    if brings_new_run { pointers.note_new_run(@last_lift) }
+    if brings_new_run { double_press.note_first_half(@last_lift) }
     on.press(not began.was_on)
   }
 
@@ -34,10 +35,10 @@ pub view Button(
   // meanwhile. So then this acts as the finger lifts, and stops any click that would follow.
   fn lift(event: PointerEvent) {
     @last_lift = event
-    @skips_click = event.touch and (pointers.has_had_two_fingers or disabled)
+    @skips_click = event.touch and (fingers.have_overlapped or disabled)
     if not @skips_click { return }
     began = @landing else return
-    if began.ends_on_button(event) and not pointers.is_second_half(began.event) { press(began) }
+    if began.ends_on_button(event) and not double_press.is_second_half(began.event) { press(began) }
   }
 
   // A click that's made by a key has no count, and no landing.
@@ -65,5 +66,5 @@ pub view Button(
 fn Landing.ends_on_button(self, lift: PointerEvent) -> Bool {
   (dx, dy) = (lift.client_x - @event.client_x, lift.client_y - @event.client_y)
   is_inside = 0.0 <= @event.x + dx <= @event.width and 0.0 <= @event.y + dy <= @event.height
-  lift.id == @event.id and (is_inside or pointers.distance(@event, lift) < wobble)
+  lift.id == @event.id and (is_inside or dx.hypot(dy) < wobble)
 }

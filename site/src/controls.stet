@@ -1,8 +1,8 @@
 // The switch's button, and the others beside it.
 import icons { Icon }
 import ./button { Button }
+import ./double_press
 import ./game { Hand }
-import ./pointers
 
 fn hand_of(event: PointerEvent) -> Hand {
   if event.touch or event.pen { :finger(event.id) } else { :mouse }
@@ -19,7 +19,7 @@ pub fn press(event: PointerEvent) {
 pub fn put_finger_down(event: PointerEvent) {
   if hand_of(event) == :mouse { return }
   event.prevent_default()
-  if game.is_rolling or not pointers.is_second_half(event) { press(event) }
+  if not double_press.stops_finger_on_switch(event) { press(event) }
 }
 
 pub fn lift(event: PointerEvent) {
