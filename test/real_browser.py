@@ -101,7 +101,7 @@ class RealBrowser(unittest.TestCase):
 
     def test_the_switch_is_left_just_while_the_main_button_is_down(self):
         drawn = random.Random(1).choices(list(MOUSE_BITS), k=40)
-        for selector in ["#switch", ".ground"]:
+        for selector in ["#switch", ".stage"]:
             with open_tab() as tab:
                 tab.visit(LONG_TRAIN)
                 for down in work_mouse(tab, selector, ["right", "left"] + drawn):

@@ -1,11 +1,9 @@
-import browser
 import icons { Icon }
 import widgets/shortcuts { Command }
 import widgets/tooltips
 import ./button { Button }
-import ./calendar
-import ./controls
 import ./departures { Departures }
+import ./dialogs
 import ./double_press
 import ./fingers
 import ./game
@@ -14,6 +12,7 @@ import ./notices { NoticeList }
 import ./outcome { Outcome }
 import ./play { Play }
 import ./saved
+import ./switch
 
 // A press or a release only counts once the train has caught up with it. No page test can check
 // that, since a test's events always fall on a frame.
@@ -21,10 +20,9 @@ claim before game.put_on(_) { game.roll_until returned _ }
 claim before game.take_off(_) { game.roll_until returned _ }
 
 // These are the only ways to the switch, and each claims to pass on its event's own time.
-claim never uses game.hold except [controls.press, controls.press_key]
-claim never uses game.release except [controls.lift, controls.lift_key]
+claim never uses game.hold except [switch.press, switch.press_key]
+claim never uses game.release except [switch.lift, switch.lift_key]
 
-type OpenPanel = departures | help
 type Shortcut = pause | start_over | redo_lap | hint
 
 const commands: List<Command<Shortcut>> = [
@@ -35,40 +33,9 @@ const commands: List<Command<Shortcut>> = [
 ]
 
 var listener = shortcuts.Listener()
-var open_panel: OpenPanel? = none
-
-fn open(panel: OpenPanel) {
-  game.step_away()
-  calendar.check_date()
-  @open_panel = panel
-}
-
-// When nothing has the focus, <main> is sent a copy of each key's event, which has lost its time.
-// So the switch's keys are heard at the window, and those copies are passed over.
-fn listen_for_switch_keys() {
-  window.on_keydown(event => if not is_copy(event) { switch_key_down(event) }, capture: true)
-  window.on_keyup(event => if not is_copy(event) { controls.lift_key(timed(event)) }, capture: true)
-}
-
-fn is_copy(event: KeyboardEvent) -> Bool {
-  not event.is_trusted and event.target_element?.tag_name == "MAIN"
-}
-
-// During play, Space is the switch whichever button has the focus. Enter still presses that button.
-fn switch_key_down(event: KeyboardEvent) {
-  if event.key != " " or @open_panel is not none or game.current.is_over() { return }
-  event.prevent_default()
-  controls.press_key(timed(event))
-}
-
-// In Chromium, a page test fakes the page's clock but not its events', which can get ahead of it.
-fn timed(event: KeyboardEvent) -> KeyEvent {
-  time_stamp = min(event.time_stamp, window.performance.now())
-  KeyEvent { key: event.key, repeat: event.repeat, time_stamp }
-}
 
 fn key_down(event: KeyEvent) {
-  controls.ignore_repeat(event)
+  switch.ignore_repeat(event)
   shortcut = @listener.press(event, commands) else return
   if event.repeat { return }
   match shortcut {
@@ -83,21 +50,21 @@ view Page() {
   <main
     class.rolling={game.is_rolling}
     on.mount={
-      listen_for_switch_keys()
+      switch.listen_for_keys()
       fingers.listen()
       double_press.listen()
     }
     on.keydown={key_down(event)}
     on.pointerdown={double_press.judge(event)}
-    on.pointerup={controls.lift(event)}
-    on.pointercancel={controls.lift(event)}
+    on.pointerup={switch.lift(event)}
+    on.pointercancel={switch.lift(event)}
   >
     <header>
       <h1>"The Zipper Yard"</h1>
-      <Button on.press={open(:departures)}>
+      <Button on.press={dialogs.open(:departures)}>
         <Icon name={icons.train_front}/><span class="label">"Trains"</span>
       </Button>
-      <Button on.press={open(:help)}>
+      <Button on.press={dialogs.open(:help)}>
         <Icon name={icons.book_open}/><span class="label">"How to play"</span>
       </Button>
       <Button
@@ -110,9 +77,9 @@ view Page() {
       </Button>
     </header>
     if game.current.is_over() { <Outcome/> } else { <Play/> }
-    if @open_panel == OpenPanel.departures { <Departures on.close={@open_panel = none}/> }
-    if @open_panel == OpenPanel.help {
-      <Help on.close={@open_panel = none}><shortcuts.Sheet commands={commands}/></Help>
+    if dialogs.shown == dialogs.Kind.departures { <Departures on.close={dialogs.close()}/> }
+    if dialogs.shown == dialogs.Kind.help {
+      <Help on.close={dialogs.close()}><shortcuts.Sheet commands={commands}/></Help>
     }
     <tooltips.Tooltips popup_class="tip"/>
     <NoticeList/>

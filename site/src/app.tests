@@ -1,54 +1,13 @@
-import test_tabs { BrowserTab, css, wait }
-import ./helpers { between_laps, coach, is_held, open_game, play_lap, position, score, tags }
+import test_tabs { css, wait }
+import ./helpers {
+  between_laps, coach, is_held, open_game, play_lap, position, score, start_first_train, tags,
+}
 
 with test_tabs
 
-// The first train is 3 1 4 2, and its cars reach the switch 3.28, 4.10, 4.92 and 5.74 seconds in.
-fn start() -> BrowserTab {
-  tab = open_game("/")
-  tab.press("space")
-  tab
-}
-
-fn is_on_left(tab: BrowserTab, car: Int) -> Bool { position(tab, car).1 > 340.0 }
-fn is_on_right(tab: BrowserTab, car: Int) -> Bool { 280.0 < position(tab, car).1 < 328.0 }
-
-test "the train waits short of the switch until the button is pressed" {
-  tab = open_game("/")
-  expect tab.texts(css(".wagon")) == ["3", "1", "4", "2"]
-  waiting = position(tab, 3)
-  wait(2s)
-  expect position(tab, 3) == waiting and tab.is_visible("Press to start")
-  tab.click(css("#switch"))
-  wait(1s)
-  expect position(tab, 3) != waiting and tab.is_visible("Sending right")
-  expect coach(tab).ends_with("hold for cars 1 and 2.")
-}
-
-test "holding sends cars left, and releasing sends them right" {
-  tab = start()
-  play_lap(tab, [3, 1, 4, 2], [1, 2])
-  wait(600ms)
-  expect is_on_left(tab, 1) and is_on_left(tab, 2) and is_on_right(tab, 3) and is_on_right(tab, 4)
-  expect coach(tab) == "All in order. Zipping up!"
-}
-
-test "a press just before a car arrives sends it left, and one just after is too late" {
-  is_early = each(true, false)
-  tab = open_game("/")
-  tab.set_frame_rate(5)
-  tab.press("space")
-
-  // Car 3 arrives at 3.28 seconds. A wait ends with a frame, so the press falls on one.
-  wait(if is_early { 3275ms } else { 3285ms })
-  tab.key_down("space")
-  wait(1500ms)
-  expect if is_early { is_on_left(tab, 3) } else { is_on_right(tab, 3) }
-}
-
 test "the train comes round in its new order, and faster" {
   set_time_limit(120s)
-  tab = start()
+  tab = start_first_train()
   expect score(tab)[..3] == ["1", "1", "1.0×"]
   play_lap(tab, [3, 1, 4, 2], [4, 2])
   expect coach(tab) == "Par has slipped away. This order needs 2 more laps."
@@ -57,56 +16,8 @@ test "the train comes round in its new order, and faster" {
   expect score(tab)[..3] == ["2", "1", "1.2×"]
 }
 
-test "the switch stays left until the last hand lets go" {
-  tab = start()
-  tab.key_down("space")
-  tab.hover(css("#switch"))
-  tab.pointer_down()
-  tab.key_up("space")
-  expect is_held(tab)
-  tab.pointer_up()
-  expect not is_held(tab)
-}
-
-test "a pointer that slides off the button still lets go" {
-  tab = open_game("/")
-  tab.point_at(css("#switch"), 100.0, 30.0)
-  tab.pointer_down()
-  tab.point_at(css("h1"), 5.0, 5.0)
-  expect is_held(tab)
-  tab.pointer_up()
-  expect not is_held(tab)
-}
-
-test "a finger on the yard or the button holds the switch, until it lifts or is interrupted" {
-  tab = open_game("/")
-  for (selector, y) in [(".ground", 150.0), ("#switch", 30.0)] {
-    for is_interrupted in [true, false] {
-      tab.finger_down(css(selector), 300.0, y)
-      expect is_held(tab)
-      if is_interrupted { tab.cancel_touch() } else { tab.finger_up() }
-      expect not is_held(tab)
-    }
-  }
-}
-
-test "the mouse's other button doesn't work the switch" {
-  tab = open_game("/")
-  tab.right_click(css("#switch"))
-  expect tab.is_visible("Press to start")
-}
-
-test "Enter holds the switch while its button has the focus" {
-  tab = open_game("/")
-  tab.focus(css("#switch"))
-  tab.key_down("enter")
-  expect is_held(tab)
-  tab.key_up("enter")
-  expect not is_held(tab)
-}
-
 test "a pause stops the train, and there's a moment to get ready afterward" {
-  tab = start()
+  tab = start_first_train()
   wait(2s)
   tab.click("Pause")
   stopped = position(tab, 3)
@@ -122,7 +33,7 @@ test "a pause stops the train, and there's a moment to get ready afterward" {
 }
 
 test "a key that's held through a pause doesn't end it, and is still held afterward" {
-  tab = start()
+  tab = start_first_train()
   tab.key_down("space")
   wait(1s)
   tab.press("p")
@@ -133,7 +44,7 @@ test "a key that's held through a pause doesn't end it, and is still held afterw
 }
 
 test "holding P down pauses just once" {
-  tab = start()
+  tab = start_first_train()
   wait(1s)
   tab.key_down("p")
   tab.key_repeat("p")
@@ -141,7 +52,7 @@ test "holding P down pauses just once" {
 }
 
 test "leaving the tab pauses the game and lets go of the switch, every time" {
-  tab = start()
+  tab = start_first_train()
   for _ in 0..2 {
     tab.key_down("space")
     wait(1s)
@@ -168,7 +79,7 @@ test "starting over puts the first order back, and waits" {
 }
 
 test "the help pauses the game, and its example takes two laps" {
-  tab = start()
+  tab = start_first_train()
   wait(1s)
   tab.click("How to play")
   tab.click("The trick to making par")
@@ -219,7 +130,7 @@ test "the page stands up to random use" {
 }
 
 test "the arrow, the sign and the lit route all show the branch that's selected" {
-  tab = start()
+  tab = start_first_train()
   expect tab.count(css(".lit.right")) == 2 and tab.count(css(".lit.left")) == 0
   expect (tab.attribute(css(".route"), "d") else "").ends_with(" 288.0")
   tab.key_down("space")
@@ -229,13 +140,13 @@ test "the arrow, the sign and the lit route all show the branch that's selected"
 
 test "a wasted lap loses par" {
   set_time_limit(120s)
-  tab = start()
+  tab = start_first_train()
   play_lap(tab, [3, 1, 4, 2], [])
   expect coach(tab) == "Par has slipped away. This order needs 1 more lap."
 }
 
 test "no shortcut works behind a dialog" {
-  tab = start()
+  tab = start_first_train()
   play_lap(tab, [3], [])
   tab.click("How to play")
   for key in ["p", "h", "l", "r", "escape"] { tab.press(key) }

@@ -121,7 +121,7 @@ test "a touch presses any button once, as a click does, whether or not a finger 
 test "a tap counts as well if the thumb lands on the yard during it" {
   set_time_limit(120s)
   tab = start_on_phone()
-  land_both(tab, "Pause", ".ground")
+  land_both(tab, "Pause", ".stage")
   lift_both(tab, each(tapper, thumb))
   expect motion(tab) == :paused
 }

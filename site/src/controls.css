@@ -1,54 +1,7 @@
-.switch-button {
-  --face: var(--cream);
-  grid-area: switch;
-  display: grid;
-  place-content: center;
-  gap: 0.1rem;
-  height: 83.2px;
-  margin-bottom: 6px;
-  border-radius: 2.6rem;
-  color: var(--ink);
-  background: var(--face);
-  box-shadow: 0 6px 0 color-mix(in srgb, var(--face) 55%, black), 0 10px 16px #0007;
-  text-align: center;
-  touch-action: none;
-  user-select: none;
-  -webkit-user-select: none;
-  transition: none;
-}
-
-.switch-button.rolling { --face: var(--right); }
-
-.switch-button[aria-pressed="true"] {
-  --face: var(--left);
-  translate: 0 5px;
-  box-shadow: 0 1px 0 #0008;
-}
-
-strong { font: 700 min(1.45rem, 30px)/1.2 var(--font-heading); }
-
-.key {
-  margin-left: 0.6em;
-  padding: 0.05em 0.5em;
-  border: 1px solid;
-  border-radius: 4px;
-  font-size: 0.85em;
-}
-
 .redo { grid-area: redo; }
 .run-buttons { grid-area: buttons; display: flex; gap: 0.5rem; }
 
-@media (hover: none), (orientation: landscape) and (max-width: 480px) {
-  .key { display: none; }
-}
-
 @media (orientation: portrait) {
-  .switch-button { height: 73.6px; }
   .run-buttons :global(button) { flex: 1; min-width: 0; }
   .redo .label { position: static; width: auto; height: auto; clip-path: none; }
-}
-
-@media (max-height: 576px) {
-  .switch-button { height: 3.2rem; }
-  strong { font-size: 1.1rem; }
 }

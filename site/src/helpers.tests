@@ -26,6 +26,13 @@ pub fn open_game(address: Str, browser: Str = "tab", zone: Str = "UTC") -> Brows
 // that asks for that, but it moves any test that measures the page.
 pub fn use_real_browser(tab: BrowserTab) { _ = tab.bounding_box(css("main")) }
 
+// The first train is 3 1 4 2, and its cars reach the switch 3.28, 4.10, 4.92 and 5.74 seconds in.
+pub fn start_first_train() -> BrowserTab {
+  tab = open_game("/")
+  tab.press("space")
+  tab
+}
+
 // The name on the scoreboard, or at the verdict.
 pub fn train_name(tab: BrowserTab) -> Text { tab.texts(css(".patch h2, .service")).join("") }
 

@@ -1,7 +1,7 @@
 import icons { Icon }
 import widgets/dialog
 import ./button { Button }
-import ./controls
+import ./switch
 
 // A dialog with a title and a button to close it.
 pub view Panel(title: Str, children: view(), on.close) {
@@ -9,7 +9,7 @@ pub view Panel(title: Str, children: view(), on.close) {
     class="panel"
     aria-label={title}
     on.close={on.close()}
-    on.keydown={controls.ignore_repeat(event)}
+    on.keydown={switch.ignore_repeat(event)}
   >
     <header>
       <h2>{title}</h2>

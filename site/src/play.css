@@ -11,15 +11,6 @@
 
 .stage { grid-area: stage; align-self: stretch; position: relative; container-type: size; }
 
-.ground {
-  position: absolute;
-  inset: 0;
-  cursor: pointer;
-  touch-action: none;
-  user-select: none;
-  -webkit-user-select: none;
-}
-
 /* --unit is the size of one of the drawing's units, so that the patch stays inside the loop.
    Its type ignores the height that larger advice and tiles have taken from the yard. */
 .infield {

@@ -1,10 +1,11 @@
 // The screen on which a train is sorted.
 import ./chalk
-import ./controls { RedoButton, RunButtons, SwitchButton }
+import ./controls { RedoButton, RunButtons }
 import ./dispatcher
 import ./game
 import ./manifest { HintButton, Manifest }
 import ./patch { Patch }
+import ./switch { BigButton, SwitchArea }
 import ./wording
 import ./yard { Yard }
 
@@ -23,21 +24,14 @@ pub view Play() {
 
   <div class="play">
     <div class="stage">
-      <div
-        class="ground"
-        on.pointerdown={controls.put_finger_down(event)}
-        on.pointermove={}
-        on.mousedown={controls.press(event)}
-        on.mouseup={if event.button == 0 { controls.lift(event) }}
-        on.contextmenu.prevent={}
-      >
+      <SwitchArea>
         <Yard
           run={game.current}
           selected={game.selected}
           marks={chalk.marks}
           is_upright={@is_upright}
         />
-      </div>
+      </SwitchArea>
       <div class="infield"><Patch/></div>
     </div>
     <p class="coach" role="status">
@@ -54,7 +48,7 @@ pub view Play() {
     </p>
     <Manifest/>
     <div class="aids"><RedoButton/><HintButton/></div>
-    <SwitchButton/>
+    <BigButton/>
     <RunButtons/>
   </div>
 }
