@@ -13,15 +13,13 @@ pub fn Logbook.best(self, start: Train) -> LapNumber? { @fewest_laps.get(code(st
 
 // This takes the whole run, so that a caller can't pair a score with the wrong train.
 pub fn Logbook.enter(edit self, run: Run) {
+  // A run that's unsorted, hinted, paused while crossing or practice never changes a score.
   spec is_sorted = is_in_order(after_laps(run.start.cars, run.laps)) and run.laps.size > 0
   claim if is_sorted and not run.had_hint and not run.paused_while_crossing and run.first_lap == 1 {
     @best(run.start) == min(run.laps.size, (old self).best(run.start) else run.laps.size)
   } else {
     identical(self, old self)
   }
-
-  // Practice never changes a score.
-  claim if run.first_lap > 1 { identical(self, old self) }
 
   // No other train gains a score or loses one.
   claim every other: Train { other == run.start or @best(other) == (old self).best(other) }

@@ -173,12 +173,18 @@ pub fn Run.laps_over_par(self) -> Int? {
   @laps.size - par(@start)
 }
 
-// The total that perfect play would make, after the laps that are done.
-pub fn Run.best_finish(self) -> Int { @laps.size + par(@order) }
+// The fewest laps that the whole run can still take, given every car that has taken its branch. It
+// ignores the limit of ten.
+pub fn Run.best_finish(self) -> Int {
+  if @order.is_sorted() { @laps.size } else { @laps.size + 1 + par(@forecast(@hint())) }
+}
 
-// The laps that are done left par in reach, but even the hint can't make it from here.
+// What the best finish was when the train was last whole, before any car of `order` took a branch.
+pub fn Run.best_finish_before_crossing(self) -> Int { @laps.size + par(@order) }
+
+// Par was in reach when this crossing began, and a slip since has lost it.
 pub fn Run.is_losing_par(self) -> Bool {
-  @best_finish() == par(@start) and @laps.size + 1 + par(@forecast(@hint())) > par(@start)
+  @best_finish_before_crossing() == par(@start) and @best_finish() > par(@start)
 }
 
 // The branch taken by the car at this place in `order`. Between laps, they're all still to come.
@@ -228,8 +234,10 @@ pub proof fn nothing_beats_the_hint(run: Run, other: List<Int>) {
 }
 
 // However this lap is finished, it wins back none of the laps that have been lost.
-pub proof fn nothing_beats_best_finish(run: Run, planned: List<Int>) {
-  claim par(run.start) <= run.best_finish() <= run.laps.size + 1 + par(run.forecast(planned))
+pub proof fn no_lost_lap_is_won_back(run: Run, planned: List<Int>) {
+  claim par(run.start)
+    <= run.best_finish_before_crossing()
+    <= run.laps.size + 1 + par(run.forecast(planned))
 
   par.laps_save_at_most_one_each(run.start, run.laps)
   par.a_lap_saves_at_most_one(run.order, run.lefts_with(planned))

@@ -34,10 +34,16 @@ test "a wasted lap is one over par" {
 
 test "a bad lap can leave the train worse than it was" {
   var run = Run(train_of([3, 1, 4, 2]))
-  expect run.best_finish() == 1
+  expect run.best_finish() == 1 and run.best_finish_before_crossing() == 1
+
+  // Car 1 going right is a slip, which counts at once.
+  while run.lap.passed < 2 { run.roll(100, side_by_plan(run, [[4, 2]])) }
+
+  expect run.best_finish() == 2 and run.best_finish_before_crossing() == 1
   while run.laps.is_empty() { run.roll(100, side_by_plan(run, [[4, 2]])) }
 
   expect run.order.cars == [4, 2, 3, 1] and run.best_finish() == 3
+  expect run.best_finish_before_crossing() == 3
 }
 
 test "the shift is over after ten laps, and then nothing moves" {

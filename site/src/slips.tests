@@ -14,13 +14,14 @@ fn chosen_by(bits: Int, cars: [Int]) -> List<Int> {
   cars.filter(car => ((bits >> (car - 1)) & 1) == 1)
 }
 
-// Tries every lap that begins as this one did, and knows nothing of the hint.
-fn search_for_best_finish(before: Train, lefts: [Int], gone: Int) -> Int {
+// The fewest laps that can follow this one. This tries every lap that begins as this one did, and
+// knows nothing of the hint.
+fn search_for_laps_after(before: Train, lefts: [Int], gone: Int) -> Int {
   var best = 100
   for bits in 0..(1 << before.cars.size) {
     other = chosen_by(bits, before.cars)
     if before.cars[..gone].all(car => other.has(car) == lefts.has(car)) {
-      best = min(best, 1 + par(before.after_lap(other)))
+      best = min(best, par(before.after_lap(other)))
     }
   }
 
@@ -49,8 +50,8 @@ test "a car is a slip just when a search finds that it cost a lap" (
   before = any_train(length, seed)
   lefts = chosen_by(bits, before.cars)
   for place in 0..length {
-    cost = search_for_best_finish(before, lefts, place + 1)
-      - search_for_best_finish(before, lefts, place)
+    cost =
+      search_for_laps_after(before, lefts, place + 1) - search_for_laps_after(before, lefts, place)
     expect cost == if is_slip(before, lefts, place) { 1 } else { 0 }
   }
 }
@@ -66,7 +67,8 @@ fn cars_gone(run: Run) -> Int {
   if run.lap.is_unzipped() { 0 } else { run.lap.passed }
 }
 
-fn best_finish_now(run: Run) -> Int {
+// The model's own, so that it doesn't share a mistake with Run.best_finish.
+fn model_best_finish(run: Run) -> Int {
   if run.order.is_sorted() { return run.laps.size }
   run.laps.size + 1 + par(run.forecast(run.hint()))
 }
@@ -85,7 +87,7 @@ test "a par run is the player's until they slip, and the hint's from then on" (
     car = player.order.cars[cars_gone(player)]
     send_next_car(edit player, player.hint().has(car) != whims.any(whim => whim % 48 == sent))
     sent += 1
-    if best_finish_now(player) > par(start) { has_slipped = true }
+    if model_best_finish(player) > par(start) { has_slipped = true }
     if not has_slipped { model = copy player }
   }
 

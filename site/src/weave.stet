@@ -7,7 +7,7 @@ import ./train { Train, is_in_order, zipped }
 // One car's way through one lap, from a place in the train to another.
 pub data Strand { key car: Int, from: Int, side: Side, to: Int, is_slip: Bool }
 
-// `laps_lost` is how much this lap added to the best score that was still possible.
+// `laps_lost` is how much this lap added to the best finish.
 pub data Row { strands: List<Strand>, laps_lost: Int }
 
 pub fn rows(start: Train, laps: [List<Int>]) -> List<Row> {

@@ -1,7 +1,7 @@
 // What the page says about a run.
 import ./lap { max_laps }
 import ./par { par }
-import ./run { Run, nothing_beats_best_finish, nothing_beats_the_hint }
+import ./run { Run, no_lost_lap_is_won_back, nothing_beats_the_hint }
 import ./weave { Row, Strand }
 
 pub fn laps(count: Int) -> Text { count.with_noun("lap", "laps") }
@@ -14,9 +14,11 @@ pub fn progress(run: Run) -> Text {
     return "Each car takes its branch as its front wheels reach the switch."
   }
 
+  // These words are about the order as a whole, so they hold still while the train is crossing.
   needed = par(run.order).with_noun("more lap", "more laps")
-  if run.best_finish() == par(run.start) { return "Still on par. This order needs {needed}." }
-  if run.best_finish() > max_laps {
+  finish = run.best_finish_before_crossing()
+  if finish == par(run.start) { return "Still on par. This order needs {needed}." }
+  if finish > max_laps {
     return "This order needs {needed}, and the shift ends sooner."
   }
 
@@ -37,7 +39,7 @@ pub proof fn progress_is_true(run: Run, planned: List<Int>) {
   claim if progress(run).starts_with("Par") { finish_with(run, planned) > par(run.start) }
 
   nothing_beats_the_hint(run, planned)
-  nothing_beats_best_finish(run, planned)
+  no_lost_lap_is_won_back(run, planned)
 }
 
 pub fn practice(run: Run) -> Text {

@@ -31,7 +31,8 @@ test "in a later lap, the first car can keep par or lose it" with test_tabs {
     }
 }
 
-// Tries every way of sending the cars that are still to come, and knows nothing of the hint.
+// The fewest laps that the whole run can take. This tries every way of sending the cars that are
+// still to come, and knows nothing of the hint.
 fn search_for_best_finish(run: Run) -> Int {
   cars = run.order.cars
   var best = 100
@@ -48,21 +49,23 @@ type ShortLength = Int where 2 <= it <= 7
 test "after each car, the advice agrees with a search" (
   length: ShortLength,
   seed: u32,
-  slips: List<u8>,
+  whims: List<u8>,
 ) {
   var run = Run(any_train(length, seed)), sent = 0, had_par_at_last_join = true
   if run.order.is_sorted() { return }
   loop {
-    // The player follows the hint, except for the cars at which they slip.
+    // The player follows the hint, except at their whims, which may or may not be slips.
     car = run.order.cars[sent % length]
-    goes_left = run.hint().has(car) != slips.any(slip => slip % 32 == sent)
+    goes_left = run.hint().has(car) != whims.any(whim => whim % 32 == sent)
     while (run.lap.number - 1) * length + run.lap.passed <= sent {
       run.roll(250, if goes_left { :left } else { :right })
     }
 
     sent += 1
     if run.is_coming_home() { return }
-    has_par = search_for_best_finish(run) == par(run.start)
+    best_finish = search_for_best_finish(run)
+    expect run.best_finish() == best_finish
+    has_par = best_finish == par(run.start)
     if sent % length == 0 { had_par_at_last_join = has_par }
     advice = progress(run)
     if has_par {
