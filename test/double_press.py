@@ -88,7 +88,7 @@ class DoublePress(unittest.TestCase):
                 self.assertEqual(self.tab.evaluate("document.querySelectorAll('.toast').length"), name == "Shuffle")
 
                 # Nor does it on anything else that might be there.
-                for selector in [".stage", "#switch", ".car", ".hint", "main > header", ".coach"]:
+                for selector in [".yard", "#switch", ".tile", ".hint", "main > header", ".advice"]:
                     self.put_under_pointer(selector)
                     self.assertFalse(self.press_again(hand, after=300, dx=12), selector)
                     self.tab.evaluate(f"document.querySelector('{selector}').style.translate = ''")
@@ -111,7 +111,7 @@ class DoublePress(unittest.TestCase):
             with self.subTest(hand, gap=gap):
                 self.offer("Shuffle")
                 self.press_where_it_is("Shuffle", hand)
-                self.put_under_pointer(".stage")
+                self.put_under_pointer(".yard")
                 self.press_again(hand, *gap)
                 self.assertEqual(switch_says(self.tab), "Sending right" if gap in counted else "Press to start")
 
@@ -135,7 +135,7 @@ class DoublePress(unittest.TestCase):
             with self.subTest(device):
                 self.offer("Shuffle")
                 self.press_where_it_is("Shuffle", "mouse")
-                self.put_under_pointer(".stage")
+                self.put_under_pointer(".yard")
                 press(self.tab, " ")
                 for kind, said in [(down, "Sending left"), (up, "Sending right")]:
                     where = {"button": "left", **self.spot} if device == "Mouse" else {"touchPoints": [self.spot]}

@@ -34,7 +34,7 @@ def set_font(tab, size):
 def out_of_view(tab, width, height):
     """The parts of the game that can't be wholly seen without scrolling."""
     return tab.evaluate(
-        f"""[...document.querySelectorAll('.yard, main button')].filter(part => {{
+        f"""[...document.querySelectorAll('.yard-drawing, main button')].filter(part => {{
           const box = part.getBoundingClientRect()
           return box.left < 0 || box.top < 0 || box.right > {width} || box.bottom > {height}
         }}).map(part => part.ariaLabel ?? part.textContent)"""
@@ -102,7 +102,7 @@ class LargeFonts(unittest.TestCase):
             for font, width, height, advice in [(20, 1280, 800, "22px"), (24, 1920, 1080, "26.4px")]:
                 set_font(tab, font)
                 resize(tab, width, height, is_phone=False)
-                self.assertEqual(tab.evaluate("getComputedStyle(document.querySelector('.coach')).fontSize"), advice)
+                self.assertEqual(tab.evaluate("getComputedStyle(document.querySelector('.advice')).fontSize"), advice)
 
 
 unittest.main()

@@ -7,7 +7,7 @@ sys.dont_write_bytecode = True
 from chromium import open_tab
 from player import activate, settle
 
-NAME = "document.querySelector('.patch h2').textContent"
+NAME = "document.querySelector('.scoreboard h2').textContent"
 
 # The date starts at noon, so that no real midnight falls in a test.
 MOVABLE_DATE = """{

@@ -15,7 +15,7 @@ NOTICES = """[...document.querySelectorAll('.toast span, #notices span')]
   .map(words => words.textContent)"""
 
 # Whatever would take a press that's meant for the switch, at any point of a fine grid.
-IN_THE_WAY = """['.yard', '#switch'].flatMap(selector => {
+IN_THE_WAY = """['.yard-drawing', '#switch'].flatMap(selector => {
   const box = document.querySelector(selector).getBoundingClientRect(), found = new Set()
   const corner = selector == '#switch' ? box.height / 2 : 2
   for (let x = box.left + corner; x < box.right - corner; x += 12) {

@@ -81,7 +81,7 @@ class RealBrowser(unittest.TestCase):
             tab.wait_until("document.querySelector('.tag')")
             tab.evaluate("document.body.append(document.createElement('iframe')); frames[0].focus()")
             self.assertEqual(switch_says(tab), "Press to go on")
-            self.assertIn("earns no stars", tab.evaluate("document.querySelector('.coach').textContent"))
+            self.assertIn("earns no stars", tab.evaluate("document.querySelector('.advice').textContent"))
 
     def test_only_the_front_wheels_are_white(self):
         with open_tab() as tab:
@@ -101,7 +101,7 @@ class RealBrowser(unittest.TestCase):
 
     def test_the_switch_is_left_just_while_the_main_button_is_down(self):
         drawn = random.Random(1).choices(list(MOUSE_BITS), k=40)
-        for selector in ["#switch", ".stage"]:
+        for selector in ["#switch", ".yard"]:
             with open_tab() as tab:
                 tab.visit(LONG_TRAIN)
                 for down in work_mouse(tab, selector, ["right", "left"] + drawn):

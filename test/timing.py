@@ -144,7 +144,7 @@ class Timing(unittest.TestCase):
                 self.expect_first_car_on_time()
 
     def test_each_car_goes_the_way_that_was_selected_unless_a_frame_showed_it_first(self):
-        places = [None, "#switch", ".hint", "header button", ".manifest button"]
+        places = [None, "#switch", ".hint", "header button", ".tiles button"]
         hands = [(hand, focus) for hand in [" ", "mouse", "finger"] for focus in places]
         for seed, (hand, focus) in enumerate((hands + [("Enter", "#switch")]) * 3):
             with self.subTest(seed=seed, hand=hand, focus=focus):

@@ -1,6 +1,6 @@
 import test_tabs { css, wait }
 import ./helpers {
-  between_laps, coach, is_held, open_game, play_lap, position, score, start_first_train, tags,
+  advice, between_laps, is_held, open_game, play_lap, position, score, start_first_train, tags,
 }
 
 with test_tabs
@@ -10,7 +10,7 @@ test "the train comes round in its new order, and faster" {
   tab = start_first_train()
   expect score(tab)[..3] == ["1", "1", "1.0×"]
   play_lap(tab, [3, 1, 4, 2], [4, 2])
-  expect coach(tab) == "Par has slipped away. This order needs 2 more laps."
+  expect advice(tab) == "Par has slipped away. This order needs 2 more laps."
   wait(between_laps + 400ms)
   expect tab.texts(css(".wagon")) == ["4", "2", "3", "1"]
   expect score(tab)[..3] == ["2", "1", "1.2×"]
@@ -22,7 +22,7 @@ test "a pause stops the train, and there's a moment to get ready afterward" {
   tab.click("Pause")
   stopped = position(tab, 3)
   wait(10s)
-  expect coach(tab) == "Paused. Take your time to plan."
+  expect advice(tab) == "Paused. Take your time to plan."
   tab.press("space")
   wait(690ms)
   expect position(tab, 3) == stopped
@@ -142,7 +142,7 @@ test "a wasted lap loses par" {
   set_time_limit(120s)
   tab = start_first_train()
   play_lap(tab, [3, 1, 4, 2], [])
-  expect coach(tab) == "Par has slipped away. This order needs 1 more lap."
+  expect advice(tab) == "Par has slipped away. This order needs 1 more lap."
 }
 
 test "no shortcut works behind a dialog" {
@@ -162,9 +162,9 @@ test "turning the window turns the yard, and neither pauses the train nor lets g
   tab.resize(390, 664)
   tab.key_down("space")
   wait(1s)
-  expect tab.attribute(css(".yard > g"), "transform") == "rotate(90)"
+  expect tab.attribute(css(".yard-drawing > g"), "transform") == "rotate(90)"
   tab.resize(664, 390)
   wait(2500ms)
-  expect tab.attribute(css(".yard > g"), "transform") == "rotate(0)"
+  expect tab.attribute(css(".yard-drawing > g"), "transform") == "rotate(0)"
   expect tab.is_visible("Sending left") and tags(tab) == ["left"]
 }

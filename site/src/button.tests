@@ -1,6 +1,6 @@
 // Presses on a button while something else happens, such as a second finger on the screen.
 import test_tabs { BrowserTab, css, role, wait }
-import ./helpers { chalked, coach, is_held, middle, open_game }
+import ./helpers { advice, chalked, is_held, middle, open_game }
 
 with test_tabs
 
@@ -121,7 +121,7 @@ test "a touch presses any button once, as a click does, whether or not a finger 
 test "a tap counts as well if the thumb lands on the yard during it" {
   set_time_limit(120s)
   tab = start_on_phone()
-  land_both(tab, "Pause", ".stage")
+  land_both(tab, "Pause", ".yard")
   lift_both(tab, each(tapper, thumb))
   expect motion(tab) == :paused
 }
@@ -176,7 +176,7 @@ test "Redo lap goes back just one lap when the thumb comes first" {
   wait(13s)
   tap_beside_thumb(tab, "Redo lap")
   wait(1s)
-  expect coach(tab).starts_with("Practice from lap 2.") and tab.is_visible("Press to start")
+  expect advice(tab).starts_with("Practice from lap 2.") and tab.is_visible("Press to start")
 }
 
 test "Redo lap goes back just one lap when the thumb comes second" {
@@ -187,7 +187,7 @@ test "Redo lap goes back just one lap when the thumb comes second" {
   wait(13s)
   land_both(tab, "Redo lap")
   lift_both(tab, each(tapper, thumb))
-  expect coach(tab).starts_with("Practice from lap 2.") and motion(tab) == :waiting
+  expect advice(tab).starts_with("Practice from lap 2.") and motion(tab) == :waiting
 }
 
 test "a thumb that's left where the switch was keeps no tap from the verdict or a dialog" {
@@ -223,7 +223,7 @@ test "when the thumb comes first, a tap on a disabled button does nothing, and n
   tab.finger_down(css("#switch"), 100.0, 30.0, finger: thumb)
   wait(3500ms)
   before = tab.screen()
-  tap_beside_thumb(tab, css(".manifest li:first-child"))
+  tap_beside_thumb(tab, css(".tiles li:first-child"))
   tab.finger_down("Start over", 15.0, 15.0, finger: tapper)
   tab.finger_move("Start over", 15.0, -80.0, finger: tapper)
   tab.finger_up(finger: tapper)

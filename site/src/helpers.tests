@@ -34,7 +34,7 @@ pub fn start_first_train() -> BrowserTab {
 }
 
 // The name on the scoreboard, or at the verdict.
-pub fn train_name(tab: BrowserTab) -> Text { tab.texts(css(".patch h2, .service")).join("") }
+pub fn train_name(tab: BrowserTab) -> Text { tab.texts(css(".scoreboard h2, .service")).join("") }
 
 // The cars in the yard's drawing, written as in a link.
 pub fn cars_in_yard(tab: BrowserTab) -> Text { tab.texts(css(".wagon")).join("-") }
@@ -43,8 +43,8 @@ pub fn notices_shown(tab: BrowserTab) -> List<Text> {
   tab.texts(css(".toast")).map(toast => Text(toast.cut_text("OK").0.trim()))
 }
 
-pub fn score(tab: BrowserTab) -> List<Text> { tab.texts(css(".patch dd")) }
-pub fn coach(tab: BrowserTab) -> Text { tab.texts(css(".coach")).join("") }
+pub fn score(tab: BrowserTab) -> List<Text> { tab.texts(css(".scoreboard dd")) }
+pub fn advice(tab: BrowserTab) -> Text { tab.texts(css(".advice")).join("") }
 pub fn is_held(tab: BrowserTab) -> Bool { tab.attribute(css("#switch"), "aria-pressed") == "true" }
 
 pub fn set_switch(tab: BrowserTab, is_left: Bool) {
@@ -152,18 +152,18 @@ pub fn leave_alone(tab: BrowserTab, time: Duration) {
 pub fn leave_to_verdict(tab: BrowserTab) { leave_alone(tab, longest_run) }
 
 pub fn tiles(tab: BrowserTab) -> List<Int> {
-  tab.texts(css(".car")).filter_map(car => car.to_int())
+  tab.texts(css(".tile")).filter_map(car => car.to_int())
 }
 
 // The cars whose tiles are chalked, from the front. The same ones have to be chalked in the yard.
 pub fn chalked(tab: BrowserTab) -> List<Int> {
-  on_tiles = tab.texts(css(".manifest [aria-pressed=true]"))
+  on_tiles = tab.texts(css(".tiles [aria-pressed=true]"))
   expect tab.texts(css(".wagon:has(.chalk)")).sorted() == on_tiles.sorted()
   on_tiles.filter_map(car => car.to_int())
 }
 
 // The words under the tiles, from the front, which are "left", "right" or "hold".
-pub fn tags(tab: BrowserTab) -> List<Text> { tab.texts(css(".manifest .tag")) }
+pub fn tags(tab: BrowserTab) -> List<Text> { tab.texts(css(".tiles .tag")) }
 
 pub fn listed_slips(tab: BrowserTab) -> List<Text> { tab.texts(css(".slips :is(li, p)")) }
 

@@ -1,6 +1,6 @@
 import test_tabs { BrowserTab, css, wait }
 import ./helpers {
-  coach, is_held, late_in_lap_nine, late_in_lap_ten, leave_alone, listed_slips, longest_run,
+  advice, is_held, late_in_lap_nine, late_in_lap_ten, leave_alone, listed_slips, longest_run,
   marked_slips, middle, open_game, play_lap, play_to_verdict, thread, wait_for_verdict,
 }
 
@@ -109,7 +109,7 @@ test "a Space that's held to the end doesn't skip the braid, or stick for the ne
 test "a train that's left alone stops after ten laps" {
   tab = open_game("/")
   leave_alone(tab, late_in_lap_ten)
-  expect coach(tab) == "That was the last of your 10 laps."
+  expect advice(tab) == "That was the last of your 10 laps."
   wait_for_verdict()
   expect tab.is_visible("Still jumbled after 10 laps. It can be done in 1.")
   expect thread(tab, 4) == List.filled(10, "3 right 3")
@@ -123,7 +123,7 @@ test "with one lap left, the player is told whether that's enough" {
   )
   tab = open_game("/?train={code}")
   leave_alone(tab, late_in_lap_nine)
-  expect coach(tab) == words
+  expect advice(tab) == words
 }
 
 test "each slip is marked in its lap, and listed in the order that it happened" {

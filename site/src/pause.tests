@@ -1,6 +1,6 @@
 // What a pause costs.
 import test_tabs { BrowserTab, css, wait }
-import ./helpers { coach, open_game, play_lap, play_laps, score, set_switch, wait_for_verdict }
+import ./helpers { advice, open_game, play_lap, play_laps, score, set_switch, wait_for_verdict }
 
 with test_tabs
 
@@ -35,7 +35,7 @@ fn sort_with_a_pause(tab: BrowserTab, means: Means) {
   tab.press("space")
   play_lap(tab, [3], [])
   pause(tab, means)
-  expect coach(tab) == costly_advice
+  expect advice(tab) == costly_advice
   tab.click("Resume")
   play_lap(tab, [1, 4, 2], [1, 2])
   wait_for_verdict()
@@ -77,14 +77,14 @@ fn make_par_with_pauses(tab: BrowserTab, pauses: [Int], means: Means) -> List<Te
   throws = [3700, 5300, 6100, 7000, 15_100, 18_000]
   tab.set_frame_rate(5)
   tab.press("space")
-  var now = 0, advice = List<Text>()
+  var now = 0, said = List<Text>()
   for time in (throws.list() + pauses).sorted() {
     wait(1ms * (time - now))
     now = time
     if pauses.has(time) {
       set_switch(tab, false)
       pause(tab, means)
-      advice.push(coach(tab))
+      said.push(advice(tab))
       tab.click("Resume")
       wait(700ms)
     }
@@ -94,13 +94,13 @@ fn make_par_with_pauses(tab: BrowserTab, pauses: [Int], means: Means) -> List<Te
 
   wait_for_verdict()
   expect tab.is_visible("Right on par!")
-  advice
+  said
 }
 
 test "pauses before the first car, between laps and on the way home are free" {
   tab = open_game("/?train=3-5-1-4-2")
-  advice = make_par_with_pauses(tab, [3279, 6561, 14_000, 19_000], :key)
-  expect advice == List<Text>.filled(4, free_advice)
+  said = make_par_with_pauses(tab, [3279, 6561, 14_000, 19_000], :key)
+  expect said == List<Text>.filled(4, free_advice)
   expect tab.name_of(css(".award .stars")) == "3 of 3 stars"
   expect tab.stored(:local, "logbook") == `{"fewest_laps":{"3-5-1-4-2":2}}`
 }
@@ -113,14 +113,14 @@ test "by any means and in any lap, a pause costs just from the first car until t
   tab.store(:local, "logbook", `{"fewest_laps":{"3-5-1-4-2":3}}`)
 
   // A later pause is free either way, and doesn't undo an earlier one's cost.
-  advice = make_par_with_pauses(tab, [time, 19_000], means)
+  said = make_par_with_pauses(tab, [time, 19_000], means)
   if first <= time < last {
     expect tab.stored(:local, "logbook") == `{"fewest_laps":{"3-5-1-4-2":3}}`
-    expect advice == [costly_advice, free_advice]
+    expect said == [costly_advice, free_advice]
     expect tab.is_visible(costly_verdict) and tab.count(css(".award")) == 0
   } else {
     expect tab.stored(:local, "logbook") == `{"fewest_laps":{"3-5-1-4-2":2}}`
-    expect advice == [free_advice, free_advice]
+    expect said == [free_advice, free_advice]
     expect tab.name_of(css(".award .stars")) == "3 of 3 stars"
   }
 }

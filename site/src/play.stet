@@ -3,9 +3,9 @@ import ./chalk
 import ./controls { RedoButton, RunButtons }
 import ./dispatcher
 import ./game
-import ./manifest { HintButton, Manifest }
-import ./patch { Patch }
+import ./scoreboard { Scoreboard }
 import ./switch { BigButton, SwitchArea }
+import ./tiles { HintButton, Tiles }
 import ./wording
 import ./yard { Yard }
 
@@ -23,7 +23,7 @@ pub view Play() {
   }
 
   <div class="play">
-    <div class="stage">
+    <div class="yard">
       <SwitchArea>
         <Yard
           run={game.current}
@@ -32,9 +32,9 @@ pub view Play() {
           is_upright={@is_upright}
         />
       </SwitchArea>
-      <div class="infield"><Patch/></div>
+      <div class="scoreboard-spot"><Scoreboard/></div>
     </div>
-    <p class="coach" role="status">
+    <p class="advice" role="status">
       // The train's advice stays up while the first car approaches, which is when it's needed.
       if game.is_rolling and not game.current.is_untouched() {
         {wording.progress(game.current)}
@@ -46,7 +46,7 @@ pub view Play() {
         {dispatcher.service.advice}
       }
     </p>
-    <Manifest/>
+    <Tiles/>
     <div class="aids"><RedoButton/><HintButton/></div>
     <BigButton/>
     <RunButtons/>

@@ -1,7 +1,7 @@
 // Going back to an earlier lap, and practicing from there.
 import test_tabs { BrowserTab, css, wait }
 import ./helpers {
-  between_laps, chalked, coach, leave_to_verdict, listed_slips, marked_slips, open_game, pick,
+  advice, between_laps, chalked, leave_to_verdict, listed_slips, marked_slips, open_game, pick,
   play_lap, play_laps, play_to_verdict, position, score, tags, tiles, use_real_browser,
   wait_for_verdict,
 }
@@ -11,7 +11,7 @@ with test_tabs
 const backward_train = "/?train=8-7-6-5-4-3-2-1"
 const practice_verdict = "That was practice. Sort it from lap 1 to earn stars."
 
-fn is_practice(tab: BrowserTab) -> Bool { tab.texts(css(".patch .practice")) == ["Practice"] }
+fn is_practice(tab: BrowserTab) -> Bool { tab.texts(css(".scoreboard .practice")) == ["Practice"] }
 
 fn expect_waiting(tab: BrowserTab, lap: Int, order: [Int]) {
   waiting = position(tab, order[0])
@@ -19,7 +19,7 @@ fn expect_waiting(tab: BrowserTab, lap: Int, order: [Int]) {
   expect position(tab, order[0]) == waiting and tab.is_visible("Press to start")
   expect tiles(tab) == order and tab.texts(css(".wagon")) == order.map(car => "{car}")
   expect score(tab)[0] == "{lap}" and is_practice(tab) == (lap > 1)
-  expect (coach(tab) == "Practice from lap {lap}. It isn't saved and earns no stars.") == (lap > 1)
+  expect (advice(tab) == "Practice from lap {lap}. It isn't saved and earns no stars.") == (lap > 1)
 }
 
 fn expect_practice_verdict(tab: BrowserTab, verdict: Str) {
@@ -86,10 +86,10 @@ test "an earlier score stands, and practice is the only reason for no stars" {
   expect_waiting(tab, 2, [5, 1, 2, 3, 4])
   expect score(tab)[3] == "2"
   tab.press("space")
-  expect coach(tab) == "Still on par. This order needs 1 more lap."
+  expect advice(tab) == "Still on par. This order needs 1 more lap."
   play_lap(tab, [5], [])
   tab.press("p")
-  expect coach(tab) == "Paused. Take your time to plan." and is_practice(tab)
+  expect advice(tab) == "Paused. Take your time to plan." and is_practice(tab)
   tab.press("h")
   tab.press("p")
   play_lap(tab, [1, 2, 3, 4], [1, 2, 3, 4])

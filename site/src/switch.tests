@@ -1,7 +1,7 @@
 // Working the switch by key, mouse and finger.
 import test_tabs { BrowserTab, css, role, wait }
 import ./helpers {
-  coach, is_held, open_game, play_lap, position, start_first_train, use_real_browser,
+  advice, is_held, open_game, play_lap, position, start_first_train, use_real_browser,
 }
 
 with test_tabs
@@ -18,7 +18,7 @@ test "the train waits short of the switch until the button is pressed" {
   tab.click(css("#switch"))
   wait(1s)
   expect position(tab, 3) != waiting and tab.is_visible("Sending right")
-  expect coach(tab).ends_with("hold for cars 1 and 2.")
+  expect advice(tab).ends_with("hold for cars 1 and 2.")
 }
 
 test "holding sends cars left, and releasing sends them right" {
@@ -26,7 +26,7 @@ test "holding sends cars left, and releasing sends them right" {
   play_lap(tab, [3, 1, 4, 2], [1, 2])
   wait(600ms)
   expect is_on_left(tab, 1) and is_on_left(tab, 2) and is_on_right(tab, 3) and is_on_right(tab, 4)
-  expect coach(tab) == "All in order. Zipping up!"
+  expect advice(tab) == "All in order. Zipping up!"
 }
 
 test "a press just before a car arrives sends it left, and one just after is too late" {
@@ -65,7 +65,7 @@ test "a pointer that slides off the button still lets go" {
 
 test "a finger on the yard or the button holds the switch, until it lifts or is interrupted" {
   tab = open_game("/")
-  for (selector, y) in [(".stage", 150.0), ("#switch", 30.0)] {
+  for (selector, y) in [(".yard", 150.0), ("#switch", 30.0)] {
     for is_interrupted in [true, false] {
       tab.finger_down(css(selector), 300.0, y)
       expect is_held(tab)

@@ -1,5 +1,5 @@
 import test_tabs { wait }
-import ./helpers { between_laps, coach, open_game, play_lap, play_laps }
+import ./helpers { advice, between_laps, open_game, play_lap, play_laps }
 import ./train { any_train }
 
 test "the advice says that par has slipped away as soon as it has, even in the first lap"
@@ -8,13 +8,13 @@ test "the advice says that par has slipped away as soon as it has, even in the f
   tab.set_frame_rate(10)
   tab.press("space")
   play_lap(tab, [3], [3])
-  expect coach(tab) == "Each car takes its branch as its front wheels reach the switch."
+  expect advice(tab) == "Each car takes its branch as its front wheels reach the switch."
   play_lap(tab, [5], [5])
-  expect coach(tab) == "Par has slipped away."
+  expect advice(tab) == "Par has slipped away."
   play_lap(tab, [1, 4], [])
-  expect coach(tab) == "Par has slipped away."
+  expect advice(tab) == "Par has slipped away."
   play_lap(tab, [2], [])
-  expect coach(tab) == "Par has slipped away. This order needs 2 more laps."
+  expect advice(tab) == "Par has slipped away. This order needs 2 more laps."
 }
 
 test "in a later lap, the first car can keep par or lose it" with test_tabs {
@@ -23,7 +23,7 @@ test "in a later lap, the first car can keep par or lose it" with test_tabs {
   play_laps(tab, [[7, 5, 3, 1]])
   wait(between_laps)
   play_lap(tab, [7], List.filled(if goes_left { 1 } else { 0 }, 7))
-  expect coach(tab)
+  expect advice(tab)
     == if goes_left {
       "Par has slipped away."
     } else {
@@ -67,16 +67,16 @@ test "after each car, the advice agrees with a search" (
     expect run.best_finish() == best_finish
     has_par = best_finish == par(run.start)
     if sent % length == 0 { had_par_at_last_join = has_par }
-    advice = progress(run)
+    said = progress(run)
     if has_par {
-      expect advice.starts_with(
+      expect said.starts_with(
         if sent < length { "Each car takes" } else { "Still on par. This order needs" }
       )
     } else if had_par_at_last_join {
-      expect advice == "Par has slipped away."
+      expect said == "Par has slipped away."
     } else {
-      expect advice.starts_with("Par has slipped away. This order needs")
-        or advice.ends_with("the shift ends sooner.")
+      expect said.starts_with("Par has slipped away. This order needs")
+        or said.ends_with("the shift ends sooner.")
     }
   }
 }

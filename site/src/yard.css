@@ -1,4 +1,4 @@
-.yard { display: block; width: 100%; height: 100%; }
+.yard-drawing { display: block; width: 100%; height: 100%; }
 text { text-anchor: middle; dominant-baseline: central; font-weight: 800; }
 .left { --side: var(--left); }
 .right { --side: var(--right); }

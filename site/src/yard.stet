@@ -12,7 +12,7 @@ pub view Yard(run: Run, selected: Side, marks: [Int], is_upright: Bool) {
   live turn = if is_upright { 90 } else { 0 }
 
   <svg
-    class="yard"
+    class="yard-drawing"
     viewBox={
       if is_upright {
         "{-yard_height} 0 {yard_height} {yard_width}"

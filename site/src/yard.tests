@@ -23,7 +23,7 @@ test "on the screen, a car takes its branch as its front wheels reach the switch
   tab.key_down("space")
   wait(3s)
   for place, car in [3, 1, 4] {
-    expect becomes_true(1s, () => tab.count(css(".manifest .tag.left")) == place + 1)
+    expect becomes_true(1s, () => tab.count(css(".tiles .tag.left")) == place + 1)
 
     // A car moves about a pixel in a frame.
     wheels = along(tab, ".wagon[data-car='{car}'] .wheels.front", is_tall)

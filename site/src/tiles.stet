@@ -1,21 +1,21 @@
-// The row of cars in which the next lap is planned.
+// The row of numbered tiles on which a lap is planned, and the Hint button that chalks them.
 import icons { Icon }
 import ./button { Button }
 import ./chalk
 import ./game
 import ./paint
 
-pub view Manifest() {
+pub view Tiles() {
   live order = game.current.order
 
-  <section class="manifest" aria-label="The train, from the front">
+  <section class="tiles" aria-label="The train, from the front">
     <ol>
       for place, car in @order.cars key car {
         is_marked = chalk.marks.has(car)
         taken = game.current.side_at(place)
         <li>
           <Button
-            class="plain car"
+            class="plain tile"
             style.--hue={paint.hue(car, @order.cars.size)}
             aria-label="Chalk car {car}"
             aria-pressed={is_marked}

@@ -1,4 +1,4 @@
-.manifest { grid-area: manifest; font-size: 1rem; text-align: center; }
+.tiles { grid-area: tiles; font-size: 1rem; text-align: center; }
 
 ol {
   display: flex;
@@ -12,7 +12,7 @@ ol {
 
 li { position: relative; display: grid; grid-template-rows: 2.6em 1.4em; justify-items: center; margin: 0; }
 
-.car {
+.tile {
   width: 2.3em;
   min-height: 0;
   height: 100%;
@@ -26,9 +26,9 @@ li { position: relative; display: grid; grid-template-rows: 2.6em 1.4em; justify
   touch-action: manipulation;
 }
 
-.car:enabled:hover { filter: brightness(1.1); }
-.car:disabled { opacity: 0.5; }
-.car[aria-pressed="true"] { box-shadow: inset 0 0 0 3px #fff, inset 0 0 0 4.5px var(--ink); }
+.tile:enabled:hover { filter: brightness(1.1); }
+.tile:disabled { opacity: 0.5; }
+.tile[aria-pressed="true"] { box-shadow: inset 0 0 0 3px #fff, inset 0 0 0 4.5px var(--ink); }
 
 .tag {
   align-self: center;
@@ -67,12 +67,12 @@ li { position: relative; display: grid; grid-template-rows: 2.6em 1.4em; justify
 .hint[aria-pressed="true"] { border-color: var(--left); color: var(--left); }
 
 @media (orientation: portrait) {
-  .manifest { font-size: clamp(0.6rem, min(3.4vw, 1.85vh), 1.3rem); }
+  .tiles { font-size: clamp(0.6rem, min(3.4vw, 1.85vh), 1.3rem); }
   ol { column-gap: 0.3em; }
   .preview { min-height: 6em; }
   .preview b { display: block; }
 }
 
 @media (orientation: landscape) and (max-height: 576px) {
-  .manifest { font-size: 0.7rem; }
+  .tiles { font-size: 0.7rem; }
 }

@@ -1,6 +1,6 @@
 import test_tabs { BrowserTab, css, role, wait }
 import ./helpers {
-  between_laps, chalked, coach, is_held, late_in_lap_ten, leave_alone, open_game, pick, play_lap,
+  advice, between_laps, chalked, is_held, late_in_lap_ten, leave_alone, open_game, pick, play_lap,
   tags, tiles, use_real_browser,
 }
 
@@ -34,7 +34,7 @@ test "Space is still heard after the car that has the focus goes by" {
   tab.click("Chalk car 1")
   tab.press("space")
   play_lap(tab, [3, 1, 4, 2], [1, 2])
-  expect coach(tab) == "All in order. Zipping up!"
+  expect advice(tab) == "All in order. Zipping up!"
 }
 
 test "the row shows where each car went, whatever was chalked, and then the new order" {
@@ -46,7 +46,7 @@ test "the row shows where each car went, whatever was chalked, and then the new 
   expect tags(tab) == ["right", "left", "hold"]
   expect tab.texts(css(".preview b")) == ["1 2 3 4"]
   play_lap(tab, [4, 2], [])
-  expect tab.texts(css(".manifest li")) == ["1 front", "3", "4", "2"]
+  expect tab.texts(css(".tiles li")) == ["1 front", "3", "4", "2"]
   expect chalked(tab) == []
   tab.click("Start over")
   expect chalked(tab) == [3, 2]
@@ -97,7 +97,7 @@ test "the hint follows the train into its next lap" {
   expect chalked(tab) == [5, 1, 2]
   tab.press("space")
   play_lap(tab, [3, 5, 1, 4, 2], [5, 1, 2])
-  expect coach(tab) == "Still on par. This order needs 1 more lap."
+  expect advice(tab) == "Still on par. This order needs 1 more lap."
   expect chalked(tab) == [1, 2, 3, 4]
 }
 
@@ -109,14 +109,14 @@ test "a hint partway through a lap keeps par, if the player's own start did" {
   play_lap(tab, [3], [3])
   tab.press("h")
   play_lap(tab, [5, 1, 4, 2], chalked(tab))
-  expect coach(tab) == "Still on par. This order needs 1 more lap."
+  expect advice(tab) == "Still on par. This order needs 1 more lap."
 }
 
 test "there's no chalk to follow after the tenth lap" {
   tab = open_game("/")
   tab.click("Hint")
   leave_alone(tab, late_in_lap_ten)
-  expect coach(tab) == "That was the last of your 10 laps."
+  expect advice(tab) == "That was the last of your 10 laps."
   expect tab.texts(css(".preview b")) == []
 }
 
@@ -201,7 +201,7 @@ test "the front tile alone is marked, above its number" {
   set_time_limit(120s)
   tab = open_game("/?train=8-5-10-12-4-2-9-7-6-3-11-1")
   tab.resize(360, 640)
-  (mark, tile) = (tab.bounding_box(css(".manifest .front")), tab.bounding_box("Chalk car 8"))
+  (mark, tile) = (tab.bounding_box(css(".tiles .front")), tab.bounding_box("Chalk car 8"))
   expect mark.overlaps(tile) and mark.y + mark.height < tile.y + tile.height / 4.0
   expect not mark.overlaps(tab.bounding_box("Chalk car 5"))
 }

@@ -1,15 +1,15 @@
-// The scoreboard, which is the leather patch on the jeans.
+// The scoreboard, which is drawn as the leather patch on the jeans.
 import ./dispatcher
 import ./game
 import ./lap { beat }
 import ./par { par }
 import ./saved
 
-pub view Patch() {
+pub view Scoreboard() {
   live number = game.current.lap.number
   live start = game.current.start
 
-  <section class="patch" aria-label="Score">
+  <section class="scoreboard" aria-label="Score">
     <h2>{dispatcher.service.name}</h2>
     if game.current.is_practice() { <p class="practice">"Practice"</p> }
     <dl>

@@ -1,4 +1,4 @@
-.patch {
+.scoreboard {
   position: relative;
   padding: 0.9em 1.7em 0.8em;
   border-radius: 0.6em;
@@ -46,7 +46,7 @@ dt {
 dd { margin: 0; font: 700 1.9em/1.1 var(--font-heading); }
 
 @media (orientation: portrait) {
-  .patch { padding: 1.2em 0.5em; outline-offset: -0.35em; outline-width: 1px; }
+  .scoreboard { padding: 1.2em 0.5em; outline-offset: -0.35em; outline-width: 1px; }
   h2 { font-size: 0.78em; }
   dl { flex-direction: column; gap: 0.7em; }
   dd { font-size: 1.7em; }
