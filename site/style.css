@@ -14,13 +14,24 @@
   --font-heading: Rockwell, "Roboto Slab", "Bookman Old Style", Georgia, "DejaVu Serif", serif;
 }
 
-/* A larger font that's chosen in the browser is held back until the window is --rems-across wide
-   and 40rem tall, but never below 16px. A media query's rem isn't held back, so those are in px.
-   So is the room round the yard and the braid, which would otherwise shrink as the type grew. */
+/* A larger font that's chosen in the browser is held back until the window has room for it, which
+   is --rems-across by --rems-down, but never below its usual 16px.
+
+   --fixed-rem is a rem at that usual size. The big button, and the room round the yard and the
+   braid, are measured in it, since the drawings would shrink if those grew with the font.
+
+   A media query can't use either, since its rem isn't held back and it reads no variables. So the
+   sheets' queries are whole numbers of fixed rems, written in px: 896px is 56, and 576px is 36. */
 :root {
+  --fixed-rem: 16px;
   --rems-across: 56;
-  font-size: min(1rem, max(16px, min(100vw / var(--rems-across), 100svh / 40)));
+  --rems-down: 40;
+  --rem-that-fits: min(100vw / var(--rems-across), 100svh / var(--rems-down));
+  font-size: min(1rem, max(var(--fixed-rem), var(--rem-that-fits)));
 }
+
+/* A car has one color wherever it's shown. The element sets --hue, from paint.stet. */
+.painted { --car-color: oklch(0.8 0.14 var(--hue)); }
 
 /* A twill, worn paler in the middle. */
 body {
@@ -35,11 +46,11 @@ body {
 main {
   display: grid;
   grid-template: auto 1fr / minmax(0, 1fr);
-  gap: 8px;
+  gap: calc(0.5 * var(--fixed-rem));
   max-width: 100rem;
   min-height: 100dvh;
   margin: auto;
-  padding: 11.2px 24px 19.2px;
+  padding: calc(0.7 * var(--fixed-rem)) calc(1.5 * var(--fixed-rem)) calc(1.2 * var(--fixed-rem));
   outline: none;
 }
 
@@ -48,7 +59,7 @@ h1, h2 { font-family: var(--font-heading); }
 h1 { margin: 0 auto 0 0; font-size: 1.6rem; white-space: nowrap; }
 
 :is(button, .button):not(.plain, .primary, [role="tab"]) {
-  min-height: 40px;
+  min-height: calc(2.5 * var(--fixed-rem));
   border: 1px solid #ffffff38;
   color: var(--cream);
   background: #0b142680;
@@ -72,7 +83,13 @@ main.rolling { touch-action: none; }
 /* On a small screen a button shows just its icon, and keeps its words for screen readers. */
 @media (orientation: portrait), (max-width: 896px), (max-height: 576px) {
   :root { --rems-across: 44; }
-  main { gap: 4px; padding: 6.4px 9.6px 9.6px; }
+
+  main {
+    gap: calc(0.25 * var(--fixed-rem));
+    padding: calc(0.6 * var(--fixed-rem));
+    padding-top: calc(0.4 * var(--fixed-rem));
+  }
+
   h1 { font-size: clamp(1rem, 5.4vw, 1.4rem); }
   .label { position: absolute; width: 1px; height: 1px; overflow: hidden; clip-path: inset(50%); }
 }

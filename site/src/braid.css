@@ -1,13 +1,12 @@
 .braid { display: block; width: 100%; margin: 0 auto 0.8rem; }
 text { dominant-baseline: central; font-weight: 700; }
-.strand, .tracer :global(button) { --color: oklch(0.8 0.14 var(--hue)); }
 
 .strand { cursor: pointer; }
 .strand path { fill: none; transition: opacity 0.15s; }
 .shadow { stroke: #0b1426; stroke-width: 13; }
-.yarn { stroke: var(--color); stroke-width: 8.5; }
+.yarn { stroke: var(--car-color); stroke-width: 8.5; }
 .sheen { stroke: #ffffff60; stroke-width: 2; }
-.bead circle { fill: var(--color); stroke: #0b1426; stroke-width: 2.5; }
+.bead circle { fill: var(--car-color); stroke: #0b1426; stroke-width: 2.5; }
 .bead text { fill: var(--ink); font-size: 18px; text-anchor: middle; }
 .slip rect { fill: #c4271b; stroke: #fff; stroke-width: 2; }
 .slip line { stroke: #fff; stroke-width: 3; stroke-linecap: round; }
@@ -37,13 +36,13 @@ text { dominant-baseline: central; font-weight: 700; }
   height: 2rem;
   min-height: 0;
   justify-content: center;
-  border: 2px solid var(--color);
+  border: 2px solid var(--car-color);
   border-radius: 50%;
   font-weight: 700;
   text-align: center;
 }
 
-.tracer :global(button[aria-pressed="true"]) { color: var(--ink); background: var(--color); }
+.tracer :global(button[aria-pressed="true"]) { color: var(--ink); background: var(--car-color); }
 .journey { min-height: 1.5em; max-width: none; margin: 0.5rem 0 0; text-align: center; }
 
 /* The drawing shrinks to fit its loom. There 1em is the drawing's full --width, so the queries

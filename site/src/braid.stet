@@ -41,7 +41,7 @@ pub view Braid(start: Train, laps: [List<Int>]) {
           // The threads that go left are drawn last, so they cross over those that go right.
           for strand in row.strands.sorted_by(strand => strand.side == :left) {
             <g
-              class="strand"
+              class="strand painted"
               role="presentation"
               class.dimmed={@traced is not none and @traced != strand.car}
               data-car={strand.car}
@@ -68,7 +68,7 @@ pub view Braid(start: Train, laps: [List<Int>]) {
     <span>"Follow a car"</span>
     for car in 1..=@size {
       <Button
-        class="plain"
+        class="plain painted"
         style.--hue={paint.hue(car, @size)}
         aria-label="Follow car {car}"
         aria-pressed={@chosen == car}

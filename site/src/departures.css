@@ -28,7 +28,7 @@ li { margin: 0; }
 strong { font: 700 1rem var(--font-heading); }
 small { color: var(--faded); font-size: 0.85rem; }
 .cars { grid-column: 1 / -1; display: flex; gap: 2px; }
-.cars i { width: 15px; height: 10px; border-radius: 3px; background: oklch(0.8 0.14 var(--hue)); }
+.cars i { width: 15px; height: 10px; border-radius: 3px; background: var(--car-color); }
 
 /* In a narrow cell Shuffle drops to a row of its own, so that the slider stays long enough to use. */
 .shuffle { display: flex; flex-wrap: wrap; gap: 0.6rem; }

@@ -72,7 +72,9 @@ view Departure(name: Str, listed: Train, on.pick) {
       <strong>{name}</strong>
       <Stars count={saved.scores.stars(listed)}/>
       <span class="cars" aria-hidden="true">
-        for car in listed.cars { <i style.--hue={paint.hue(car, listed.cars.size)}></i> }
+        for car in listed.cars {
+          <i class="painted" style.--hue={paint.hue(car, listed.cars.size)}></i>
+        }
       </span>
       <small>"{listed.cars.size} cars, par {par(listed)}"</small>
     </Button>

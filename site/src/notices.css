@@ -1,4 +1,4 @@
-/* A notice comes just as the player reaches for the big button, so it keeps clear of the controls. */
+/* A notice comes just as the player reaches for the big button, so it keeps clear of that. */
 :global(main:has(#switch) .toasts) { --toasts-inset: 3.6rem auto auto 1rem; }
 
 /* No notice keeps a press from a rolling train. */

@@ -1,10 +1,10 @@
 .outcome {
   display: grid;
-  grid-template-columns: 304px minmax(0, 50rem);
+  grid-template-columns: calc(19 * var(--fixed-rem)) minmax(0, 50rem);
   place-content: start center;
   padding-top: 2.5vh;
   align-items: start;
-  gap: 1.2rem 40px;
+  gap: 1.2rem calc(2.5 * var(--fixed-rem));
 }
 
 .verdict { position: sticky; top: 1rem; display: grid; gap: 0.7rem; padding-top: 1.5rem; }
@@ -22,12 +22,13 @@ h2 { margin: 0; font-size: 2.3rem; line-height: 1.1; outline: none; }
 .aided { margin: 0; color: var(--faded); }
 .summary { margin: 0; font-size: 1.1rem; }
 .choices { display: grid; gap: 0.5rem; margin-top: 0.6rem; }
-.choices :global(button) { min-height: 40px; font-size: 1rem; }
+.choices :global(button) { min-height: calc(2.5 * var(--fixed-rem)); font-size: 1rem; }
 
+/* The cloth that the braid is sewn on. */
 .sampler {
   display: grid;
   gap: 0.8rem;
-  padding: 1.2rem 25.6px;
+  padding: 1.2rem calc(1.6 * var(--fixed-rem));
   border-radius: 14px;
   background: #0e1a30;
   outline: 2px dashed var(--thread);
@@ -54,5 +55,5 @@ h2 { margin: 0; font-size: 2.3rem; line-height: 1.1; outline: none; }
   }
 
   .choices { display: flex; flex-wrap: wrap; justify-content: center; }
-  .sampler { padding: 16px; }
+  .sampler { padding: var(--fixed-rem); }
 }

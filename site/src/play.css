@@ -6,20 +6,29 @@
     "tiles tiles tiles" auto
     "aids switch buttons" auto / 1fr minmax(15rem, 26rem) 1fr;
   align-items: center;
-  gap: 9.6px 1.25rem;
+  gap: calc(0.6 * var(--fixed-rem)) 1.25rem;
 }
 
 .yard { grid-area: yard; align-self: stretch; position: relative; container-type: size; }
 
-/* --unit is the size of one of the drawing's units, so that the scoreboard stays inside the loop.
-   Its type ignores the height that larger advice and tiles have taken from the yard. */
+/* The scoreboard stands inside the loop, so it's placed and sized in the drawing's units. */
 .scoreboard-spot {
-  --unit: min(100cqw / 1280, 100cqh / 450);
+  /* The drawing's size, as in track.stet, and how far the loop's middle is from the drawing's. */
+  --long-side: 1280;
+  --short-side: 450;
+  --off-center: calc(58 * var(--unit));
+  --unit: min(100cqw / var(--long-side), 100cqh / var(--short-side));
+
+  /* The header, the advice and the tiles are up to 9rem tall together, so a larger font takes up to
+     this much height from the yard. The scoreboard's type is sized as if it hadn't. */
+  --height-lost: calc(9 * max(0px, 1rem - var(--fixed-rem)));
+  --type-unit: min(100cqw / var(--long-side), (100cqh + var(--height-lost)) / var(--short-side));
+
   position: absolute;
-  top: calc(50% - 58 * var(--unit));
+  top: calc(50% - var(--off-center));
   left: 50%;
   translate: -50% -50%;
-  font-size: calc(17 * min(100cqw / 1280, (100cqh + 9 * max(0px, 1rem - 16px)) / 450));
+  font-size: calc(17 * var(--type-unit));
   pointer-events: none;
 }
 
@@ -33,17 +42,17 @@
       "yard tiles tiles" auto
       "redo hint buttons" minmax(2.5rem, 0.4fr)
       "switch switch switch" auto / minmax(0, 1fr) 12.5% 26%;
-    gap: 8px;
+    gap: calc(0.5 * var(--fixed-rem));
   }
 
   .aids { display: contents; }
-  .yard { margin-left: -8px; }
+  .yard { margin-left: calc(-0.5 * var(--fixed-rem)); }
   .advice { font-size: clamp(0.85rem, min(3.6vw, 2.4vh), 1.3rem); }
 
   .scoreboard-spot {
-    --unit: min(100cqw / 450, 100cqh / 1280);
+    --unit: min(100cqw / var(--short-side), 100cqh / var(--long-side));
     top: 50%;
-    left: calc(50% + 58 * var(--unit));
+    left: calc(50% + var(--off-center));
     width: calc(160 * var(--unit));
     font-size: calc(24 * var(--unit));
   }

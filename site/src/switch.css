@@ -15,7 +15,7 @@
   display: grid;
   place-content: center;
   gap: 0.1rem;
-  height: 83.2px;
+  height: calc(5.2 * var(--fixed-rem));
   margin-bottom: 6px;
   border-radius: 2.6rem;
   color: var(--ink);
@@ -33,6 +33,7 @@
   box-shadow: 0 1px 0 #0008;
 }
 
+/* The button's height is fixed, and has no room for words of over 30px. */
 strong { font: 700 min(1.45rem, 30px)/1.2 var(--font-heading); }
 
 .key {
@@ -48,7 +49,7 @@ strong { font: 700 min(1.45rem, 30px)/1.2 var(--font-heading); }
 }
 
 @media (orientation: portrait) {
-  .big-button { height: 73.6px; }
+  .big-button { height: calc(4.6 * var(--fixed-rem)); }
 }
 
 @media (max-height: 576px) {

@@ -19,7 +19,7 @@ li { position: relative; display: grid; grid-template-rows: 2.6em 1.4em; justify
   justify-content: center;
   border-radius: 0.35em;
   color: var(--ink);
-  background: oklch(0.8 0.14 var(--hue));
+  background: var(--car-color);
   font-size: 1.4em;
   font-weight: 800;
   text-align: center;

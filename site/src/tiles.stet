@@ -15,7 +15,7 @@ pub view Tiles() {
         taken = game.current.side_at(place)
         <li>
           <Button
-            class="plain tile"
+            class="plain tile painted"
             style.--hue={paint.hue(car, @order.cars.size)}
             aria-label="Chalk car {car}"
             aria-pressed={is_marked}

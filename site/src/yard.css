@@ -39,6 +39,6 @@ text { text-anchor: middle; dominant-baseline: central; font-weight: 800; }
 .coupling { stroke: #05080f; stroke-width: 6; }
 .wheels { fill: #59647a; stroke: #05080f; stroke-width: 1.5; }
 .wheels.front { fill: #fff; }
-.body { fill: oklch(0.8 0.14 var(--hue)); stroke: oklch(0.3 0.07 var(--hue)); stroke-width: 2; }
+.body { fill: var(--car-color); stroke: oklch(0.3 0.07 var(--hue)); stroke-width: 2; }
 .wagon text { fill: var(--ink); font-size: 25px; }
 .chalk { fill: #fff; stroke: var(--ink); stroke-width: 1.5; stroke-linejoin: round; }

@@ -116,7 +116,7 @@ view Signpost(side: Side, is_lit: Bool, turn: Int) {
 view Wagon(car: Car, hue: Int, is_marked: Bool, turn: Int) {
   live pose = car.pose()
 
-  <g class="wagon" data-car={car.number} style.--hue={hue} transform={move_to(@pose)}>
+  <g class="wagon painted" data-car={car.number} style.--hue={hue} transform={move_to(@pose)}>
     <g transform="rotate({@pose.degrees().to_fixed(1)})">
       <path class="coupling" d="M-27 0H27"/>
       <rect class="wheels" x={-motion.wheelbase / 2.0 - 5.0} y="-21" width="10" height="42" rx="3"/>
