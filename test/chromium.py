@@ -98,3 +98,10 @@ def open_tab():
             watchdog.cancel()
             server.shutdown()
             server.server_close()
+
+
+def open_shared_tab(test_class):
+    """Opens a tab that lasts until the last of a class's tests has ended."""
+    stack = contextlib.ExitStack()
+    test_class.addClassCleanup(stack.close)
+    return stack.enter_context(open_tab())

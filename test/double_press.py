@@ -3,16 +3,16 @@
 
 Each event is given its time, so a slow machine doesn't stretch the gap between two.
 """
-import contextlib
 import itertools
 import sys
 import time
 import unittest
 
 sys.dont_write_bytecode = True
-from chromium import open_tab
+from chromium import open_shared_tab
 from player import (
-    activate, button, choose_eight_cars_and_par_four, click, play_to_verdict, press, resize, settle, switch_says,
+    activate, button, choose_eight_cars_and_par_four, play_to_verdict, press, reduce_motion, resize, settle,
+    switch_says, work,
 )
 
 BUTTONS = ["Next train", "Try again", "Practice from lap 2", "Shuffle", "2. The Milk Run"]
@@ -30,10 +30,8 @@ STATE = """[
 class DoublePress(unittest.TestCase):
     @classmethod
     def setUpClass(cls):
-        stack = contextlib.ExitStack()
-        cls.addClassCleanup(stack.close)
-        cls.tab = stack.enter_context(open_tab())
-        cls.tab.call("Emulation.setEmulatedMedia", features=[{"name": "prefers-reduced-motion", "value": "reduce"}])
+        cls.tab = open_shared_tab(cls)
+        reduce_motion(cls.tab)
 
     def offer(self, name):
         tab = self.tab
@@ -52,7 +50,7 @@ class DoublePress(unittest.TestCase):
         self.spot = {"x": box["x"] + box["width"] / 2, "y": box["y"] + box["height"] / 2}
         time.sleep(0.5)  # Or the browser would join this to the previous test's last tap.
         self.first_time = time.time()
-        click(self.tab, hand, self.spot, timestamp=self.first_time)
+        press(self.tab, hand, self.spot, timestamp=self.first_time)
         self.tab.wait_until("!document.querySelector('dialog, .outcome')")
         self.assertEqual(switch_says(self.tab), "Press to start")
 
@@ -75,7 +73,7 @@ class DoublePress(unittest.TestCase):
         settle(self.tab)
         before = self.tab.evaluate(STATE)
         spot = {"x": self.spot["x"] + dx, "y": self.spot["y"] + dy}
-        click(self.tab, hand, spot, timestamp=self.wait_until(after))
+        press(self.tab, hand, spot, timestamp=self.wait_until(after))
         settle(self.tab)
         return self.tab.evaluate(STATE) != before
 
@@ -131,15 +129,14 @@ class DoublePress(unittest.TestCase):
         self.assertEqual(self.tab.evaluate("location.search"), "?train=4-1-5-2-6-7-3")
 
     def test_once_the_train_rolls_a_hold_on_that_spot_works_the_switch(self):
-        for device, down, up in [("Mouse", "mousePressed", "mouseReleased"), ("Touch", "touchStart", "touchEnd")]:
-            with self.subTest(device):
+        for hand in HANDS:
+            with self.subTest(hand):
                 self.offer("Shuffle")
                 self.press_where_it_is("Shuffle", "mouse")
                 self.put_under_pointer(".yard")
                 press(self.tab, " ")
-                for kind, said in [(down, "Sending left"), (up, "Sending right")]:
-                    where = {"button": "left", **self.spot} if device == "Mouse" else {"touchPoints": [self.spot]}
-                    self.tab.call(f"Input.dispatch{device}Event", type=kind, timestamp=self.wait_until(300), **where)
+                for is_down, said in [(True, "Sending left"), (False, "Sending right")]:
+                    work(self.tab, hand, is_down, self.spot, timestamp=self.wait_until(300))
                     self.assertEqual(switch_says(self.tab), said)
 
 

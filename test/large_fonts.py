@@ -6,9 +6,8 @@ import unittest
 
 sys.dont_write_bytecode = True
 from chromium import open_tab
-from player import activate, play_to_verdict, resize, settle
+from player import GREAT_SNARL, activate, play_to_verdict, reduce_motion, resize, settle, smallest_braid_type
 
-GREAT_SNARL = "/?train=10-7-12-6-2-5-4-9-3-11-8-1"
 PHONES = [(360, 640), (390, 664), (667, 375)]
 
 # The smallest, some common ones, and those on each side of a change in the layout or in the type.
@@ -22,9 +21,6 @@ TYPE_SIZES = """[...document.querySelectorAll('main *')]
   .filter(it => [...it.childNodes].some(node => node.nodeType == Node.TEXT_NODE && node.data.trim()))
   .filter(it => !it.closest('svg'))
   .map(it => [it.textContent, parseFloat(getComputedStyle(it).fontSize)])"""
-
-SMALLEST_IN_BRAID = """Math.min(...[...document.querySelectorAll('.braid text')]
-  .map(word => parseFloat(getComputedStyle(word).fontSize) * word.getScreenCTM().a))"""
 
 
 def set_font(tab, size):
@@ -50,7 +46,7 @@ def scrolls_sideways(tab, width):
 
 def visit_each_screen(tab):
     """Yields the name of each screen while it shows."""
-    tab.call("Emulation.setEmulatedMedia", features=[{"name": "prefers-reduced-motion", "value": "reduce"}])
+    reduce_motion(tab)
     tab.visit(GREAT_SNARL)
     yield "yard"
     for name in ["Trains", "How to play"]:
@@ -70,7 +66,7 @@ class LargeFonts(unittest.TestCase):
         if screen == "verdict":
             self.assertEqual(tab.evaluate("document.querySelectorAll('.lap').length"), 10)
         if screen in ["verdict", "How to play"] and width >= 360:
-            self.assertGreaterEqual(tab.evaluate(SMALLEST_IN_BRAID), 11)
+            self.assertGreaterEqual(smallest_braid_type(tab), 11)
 
     def test_the_game_fits_a_phone(self):
         with open_tab() as tab:

@@ -6,7 +6,8 @@ import unittest
 sys.dont_write_bytecode = True
 from chromium import open_tab
 from player import (
-    activate, choose_eight_cars_and_par_four, click, play_to_verdict, press, resize, settle, switch_says,
+    activate, choose_eight_cars_and_par_four, play_to_verdict, press, resize, settle, switch_says,
+    wait_until_started,
 )
 
 # Those in #notices are the ones that Stet gives by itself.
@@ -68,8 +69,8 @@ def pile_up(tab):
 
 STARTS = {
     "Space": lambda tab: press(tab, " "),
-    "a click": lambda tab: click(tab, "mouse", tab.middle_of(".slider")),
-    "a tap": lambda tab: click(tab, "finger", tab.middle_of(".slider")),
+    "a click": lambda tab: press(tab, "mouse", tab.middle_of(".slider")),
+    "a tap": lambda tab: press(tab, "finger", tab.middle_of(".slider")),
 }
 
 RESUMES = {**STARTS, "P": lambda tab: press(tab, "p"), "Resume": lambda tab: activate(tab, "Resume")}
@@ -84,7 +85,7 @@ def open_on_phone(tab):
 
 def start(tab):
     press(tab, " ")
-    tab.wait_until("document.querySelector('.run-buttons :enabled')")
+    wait_until_started(tab)
 
 
 class Notices(unittest.TestCase):

@@ -1,4 +1,12 @@
-"""Steps that the scripts share."""
+"""Steps and measurements that the scripts share."""
+
+GREAT_SNARL = "/?train=10-7-12-6-2-5-4-9-3-11-8-1"
+
+BRAID_WORDS = """[...document.querySelectorAll('.braid text')].map(word => ({
+  text: word.textContent,
+  size: parseFloat(getComputedStyle(word).fontSize) * word.getScreenCTM().a,
+  box: word.getBoundingClientRect().toJSON(),
+}))"""
 
 # Each frame comes at once and counts for 250 ms, and Space is held for three frames in seven.
 PLAY_AT_ONCE = """{
@@ -29,6 +37,10 @@ def resize(tab, width, height, is_phone=True):
     settle(tab)
 
 
+def reduce_motion(tab):
+    tab.call("Emulation.setEmulatedMedia", features=[{"name": "prefers-reduced-motion", "value": "reduce"}])
+
+
 def settle(tab):
     tab.evaluate("new Promise(done => requestAnimationFrame(() => requestAnimationFrame(done)))")
 
@@ -50,18 +62,39 @@ def activate(tab, name):
     settle(tab)
 
 
-def press(tab, key):
-    for kind in ["keyDown", "keyUp"]:
-        tab.call("Input.dispatchKeyEvent", type=kind, key=key)
+def work(tab, hand, is_down, point=None, **options):
+    """Puts a hand down or lifts it. A hand is "mouse" or "finger", at a point, or else a key's name.
 
-
-def click(tab, hand, point, **options):
+    The options go to Chromium with the event, and can give its `timestamp` or the mouse's `button`.
+    """
     if hand == "mouse":
-        for kind in ["mousePressed", "mouseReleased"]:
-            tab.call("Input.dispatchMouseEvent", type=kind, button="left", clickCount=1, **point, **options)
+        kind = "mousePressed" if is_down else "mouseReleased"
+        tab.call("Input.dispatchMouseEvent", type=kind, clickCount=1, **point, **{"button": "left", **options})
+    elif hand == "finger":
+        kind, points = ("touchStart", [point]) if is_down else ("touchEnd", [])
+        tab.call("Input.dispatchTouchEvent", type=kind, touchPoints=points, **options)
     else:
-        tab.call("Input.dispatchTouchEvent", type="touchStart", touchPoints=[point], **options)
-        tab.call("Input.dispatchTouchEvent", type="touchEnd", touchPoints=[], **options)
+        kind = "keyDown" if is_down else "keyUp"
+        tab.call("Input.dispatchKeyEvent", type=kind, key=hand, code="Space" if hand == " " else "", **options)
+
+
+def press(tab, hand, point=None, **options):
+    """A click, a tap or a keystroke."""
+    for is_down in [True, False]:
+        work(tab, hand, is_down, point, **options)
+
+
+def wait_until_started(tab):
+    tab.wait_until("document.querySelector('.run-buttons :enabled')")
+
+
+def braid_words(tab):
+    """Each word of the braid, with its box and the size of its type as it shows on the screen."""
+    return tab.evaluate(BRAID_WORDS)
+
+
+def smallest_braid_type(tab):
+    return min(word["size"] for word in braid_words(tab))
 
 
 def choose_eight_cars_and_par_four(tab):

@@ -6,9 +6,8 @@ import unittest
 
 sys.dont_write_bytecode = True
 from chromium import open_tab
-from player import switch_says
+from player import GREAT_SNARL, switch_says, wait_until_started, work
 
-LONG_TRAIN = "/?train=10-7-12-6-2-5-4-9-3-11-8-1"
 MOUSE_BITS = {"left": 1, "right": 2, "middle": 4}
 SWITCH_PITCH = 110
 
@@ -18,14 +17,8 @@ def work_mouse(tab, selector, buttons):
     down = set()
     for button in buttons:
         down ^= {button}
-        tab.call(
-            "Input.dispatchMouseEvent",
-            type="mousePressed" if button in down else "mouseReleased",
-            button=button,
-            buttons=sum(MOUSE_BITS[held] for held in down),
-            clickCount=1,
-            **tab.middle_of(selector),
-        )
+        bits = sum(MOUSE_BITS[held] for held in down)
+        work(tab, "mouse", button in down, tab.middle_of(selector), button=button, buttons=bits)
         yield down
 
 
@@ -44,19 +37,9 @@ def hold_for_two_cars(tab, hand):
         }"""
     )
     point = tab.middle_of("#switch")
-    key, mouse = {"key": " ", "code": "Space"}, {"button": "left", "clickCount": 1, **point}
-    device, down, up = {
-        "key": ("Key", dict(key, type="keyDown"), dict(key, type="keyUp")),
-        "mouse": ("Mouse", dict(mouse, type="mousePressed"), dict(mouse, type="mouseReleased")),
-        "finger": (
-            "Touch",
-            {"type": "touchStart", "touchPoints": [point]},
-            {"type": "touchEnd", "touchPoints": []},
-        ),
-    }[hand]
-    tab.call(f"Input.dispatch{device}Event", **down)
+    work(tab, hand, True, point)
     tab.wait_until("document.querySelector('[aria-label=\"Chalk car 1\"]').disabled")
-    tab.call(f"Input.dispatch{device}Event", **up)
+    work(tab, hand, False, point)
     tab.wait_until("!document.querySelector('.tag')")
     return tab.evaluate("tones")
 
@@ -64,9 +47,9 @@ def hold_for_two_cars(tab, hand):
 class RealBrowser(unittest.TestCase):
     def test_losing_the_focus_pauses_and_lets_go(self):
         with open_tab() as tab:
-            tab.visit(LONG_TRAIN)
-            tab.call("Input.dispatchKeyEvent", type="keyDown", key=" ", code="Space")
-            tab.wait_until("document.querySelector('.run-buttons :enabled')")
+            tab.visit(GREAT_SNARL)
+            work(tab, " ", True)
+            wait_until_started(tab)
             self.assertEqual(switch_says(tab), "Sending left")
 
             # A frame takes the focus from the window without hiding it.
@@ -76,8 +59,8 @@ class RealBrowser(unittest.TestCase):
 
     def test_losing_the_focus_while_the_train_is_crossing_costs_the_stars(self):
         with open_tab() as tab:
-            tab.visit(LONG_TRAIN)
-            tab.call("Input.dispatchKeyEvent", type="keyDown", key=" ", code="Space")
+            tab.visit(GREAT_SNARL)
+            work(tab, " ", True)
             tab.wait_until("document.querySelector('.tag')")
             tab.evaluate("document.body.append(document.createElement('iframe')); frames[0].focus()")
             self.assertEqual(switch_says(tab), "Press to go on")
@@ -85,7 +68,7 @@ class RealBrowser(unittest.TestCase):
 
     def test_only_the_front_wheels_are_white(self):
         with open_tab() as tab:
-            tab.visit(LONG_TRAIN)
+            tab.visit(GREAT_SNARL)
             white = tab.evaluate(
                 """[...document.querySelectorAll('.wheels')]
                   .filter(wheels => getComputedStyle(wheels).fill == 'rgb(255, 255, 255)')
@@ -95,7 +78,7 @@ class RealBrowser(unittest.TestCase):
 
     def test_the_main_button_lets_go_while_another_is_down(self):
         with open_tab() as tab:
-            tab.visit(LONG_TRAIN)
+            tab.visit(GREAT_SNARL)
             said = [switch_says(tab) for _ in work_mouse(tab, "#switch", ["left", "right", "left"])]
             self.assertEqual(said, ["Sending left", "Sending left", "Sending right"])
 
@@ -103,7 +86,7 @@ class RealBrowser(unittest.TestCase):
         drawn = random.Random(1).choices(list(MOUSE_BITS), k=40)
         for selector in ["#switch", ".yard"]:
             with open_tab() as tab:
-                tab.visit(LONG_TRAIN)
+                tab.visit(GREAT_SNARL)
                 for down in work_mouse(tab, selector, ["right", "left"] + drawn):
                     is_left = switch_says(tab) == "Sending left"
                     self.assertEqual(is_left, "left" in down, f"{sorted(down)} on {selector}")
@@ -114,7 +97,7 @@ class RealBrowser(unittest.TestCase):
             self.assertEqual([pitch for pitch, time in tones if time == 0 and pitch != SWITCH_PITCH], [])
 
     def test_with_any_hand_the_notes_come_one_at_a_time_and_in_order(self):
-        for hand in ["key", "mouse", "finger"]:
+        for hand in [" ", "mouse", "finger"]:
             with open_tab() as tab:
                 tones = hold_for_two_cars(tab, hand)
                 pitches, times = zip(*(tone for tone in tones if tone[0] != SWITCH_PITCH))

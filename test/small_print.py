@@ -6,15 +6,7 @@ import unittest
 
 sys.dont_write_bytecode = True
 from chromium import open_tab
-from player import play_to_verdict, resize
-
-MEASURE_WORDS = """[...document.querySelectorAll('.braid text')].map(word => ({
-  text: word.textContent,
-  size: parseFloat(getComputedStyle(word).fontSize) * word.getScreenCTM().a,
-  box: word.getBoundingClientRect().toJSON(),
-}))"""
-
-SMALLEST_TYPE = f"Math.min(...{MEASURE_WORDS}.map(word => word.size))"
+from player import activate, braid_words, play_to_verdict, resize, smallest_braid_type
 
 # The widths in the second row are on each side of a change in the page's layout.
 WINDOWS = [
@@ -43,7 +35,7 @@ def play_to_braid(tab, length):
 class SmallPrint(unittest.TestCase):
     def read_braid(self, tab, frame):
         """Checks that every word is large enough, whole and in the clear, and returns them."""
-        words = tab.evaluate(MEASURE_WORDS)
+        words = braid_words(tab)
         edges = tab.evaluate(f"document.querySelector('{frame}').getBoundingClientRect().toJSON()")
         for word in words:
             self.assertGreaterEqual(word["size"], 11, word)
@@ -75,13 +67,13 @@ class SmallPrint(unittest.TestCase):
             play_to_braid(tab, 12)
             for width in range(360, 1200, 7):
                 resize(tab, width, 700, is_phone=False)
-                self.assertGreaterEqual(tab.evaluate(SMALLEST_TYPE), 11, width)
+                self.assertGreaterEqual(smallest_braid_type(tab), 11, width)
                 self.assertLessEqual(tab.evaluate("document.documentElement.scrollWidth"), width)
 
     def test_the_example_in_the_help_can_be_read(self):
         with open_tab() as tab:
             open_on_phone(tab, [2, 1])
-            tab.evaluate("document.querySelectorAll('header button')[1].click()")
+            activate(tab, "How to play")
             tab.wait_until("document.querySelector('details')")
             tab.evaluate("document.querySelector('details').open = true")
             tab.wait_until("document.getAnimations().length == 0")

@@ -4,13 +4,13 @@
 In a page test every event falls on a frame, and is delivered at once. Times here are milliseconds
 from the first press, which falls on a frame.
 """
-import contextlib
 import random
 import sys
 import unittest
 
 sys.dont_write_bytecode = True
-from chromium import open_tab
+from chromium import open_shared_tab
+from player import press, work
 
 # The last car is left out, since the row of tiles stops showing the sides once it has passed.
 CARS_DUE = [3280, 4100, 4920]
@@ -48,34 +48,19 @@ class Game:
 
         # Chromium takes an event's time by the wall clock, so see what the page makes of one.
         sent = tab.evaluate("performance.timeOrigin") + FIRST_PRESS
-        tab.call("Input.dispatchKeyEvent", type="keyUp", key="Shift", timestamp=sent / 1000)
+        work(tab, "Shift", False, timestamp=sent / 1000)
         self.first_press = sent + FIRST_PRESS - tab.evaluate("firstStamp")
 
     def start_over(self, focus=None, frame=1000 / 60):
-        for is_down in [True, False]:
-            self.key(0, is_down, key="r")
+        press(self.tab, "r", timestamp=self.first_press / 1000)
         self.next_frame, self.frame = 0, frame
         self.tab.evaluate("document.activeElement.blur()")
         if focus:
             self.tab.evaluate(f"document.querySelector('{focus}').focus()")
 
-    def send(self, device, time, **event):
-        """Delivers an event now, which was made at `time`."""
-        timestamp = (self.first_press + time) / 1000
-        self.tab.call(f"Input.dispatch{device}Event", timestamp=timestamp, **event)
-
-    def key(self, time, is_down, key=" "):
-        self.send("Key", time, type="keyDown" if is_down else "keyUp", key=key)
-
     def work(self, hand, time, is_down):
-        if hand == "mouse":
-            kind = "mousePressed" if is_down else "mouseReleased"
-            self.send("Mouse", time, type=kind, button="left", clickCount=1, **self.switch)
-        elif hand == "finger":
-            kind, points = ("touchStart", [self.switch]) if is_down else ("touchEnd", [])
-            self.send("Touch", time, type=kind, touchPoints=points)
-        else:
-            self.key(time, is_down, key=hand)
+        """Delivers a press or a release now, which was made at `time`."""
+        work(self.tab, hand, is_down, self.switch, timestamp=(self.first_press + time) / 1000)
 
     def run_until(self, time):
         times = []
@@ -95,9 +80,7 @@ class Game:
 class Timing(unittest.TestCase):
     @classmethod
     def setUpClass(cls):
-        stack = contextlib.ExitStack()
-        cls.addClassCleanup(stack.close)
-        cls.game = Game(stack.enter_context(open_tab()))
+        cls.game = Game(open_shared_tab(cls))
 
     def test_a_press_or_a_release_on_a_busy_page_counts_from_when_it_was_made(self):
         game = self.game
@@ -105,15 +88,15 @@ class Timing(unittest.TestCase):
             for is_down, side in [(True, "left"), (False, "right")]:
                 with self.subTest(focus=focus, is_down=is_down):
                     game.start_over(focus)
-                    game.key(0, True)
+                    game.work(" ", 0, True)
                     if is_down:
-                        game.key(1, False)
+                        game.work(" ", 1, False)
                     game.run_until(3160)
                     game.stall_until(3360)
-                    game.key(3220, is_down)
+                    game.work(" ", 3220, is_down)
                     game.run_until(3400)
                     sides = game.sides()
-                    game.key(3400, False)
+                    game.work(" ", 3400, False)
                     self.assertEqual(sides, [side])
 
     def expect_first_car_on_time(self):
@@ -126,8 +109,8 @@ class Timing(unittest.TestCase):
         for rate in [30, 60, 75, 144]:
             with self.subTest(rate=rate):
                 self.game.start_over(frame=1000 / rate)
-                self.game.key(0, True)
-                self.game.key(0, False)
+                self.game.work(" ", 0, True)
+                self.game.work(" ", 0, False)
                 self.expect_first_car_on_time()
 
     def test_late_presses_and_releases_dont_hurry_the_train(self):
@@ -135,12 +118,12 @@ class Timing(unittest.TestCase):
         for focus in [None, "#switch"]:
             with self.subTest(focus=focus):
                 game.start_over(focus)
-                game.key(0, True)
-                game.key(0, False)
+                game.work(" ", 0, True)
+                game.work(" ", 0, False)
                 for index in range(20):
                     made = 200 + 125 * index
                     game.run_until(made + 100)
-                    game.key(made, index % 2 == 0)
+                    game.work(" ", made, index % 2 == 0)
                 self.expect_first_car_on_time()
 
     def test_each_car_goes_the_way_that_was_selected_unless_a_frame_showed_it_first(self):
