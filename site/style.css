@@ -30,7 +30,8 @@
   font-size: min(1rem, max(var(--fixed-rem), var(--rem-that-fits)));
 }
 
-/* A car has one color wherever it's shown. The element sets --hue, from paint.stet. */
+/* A car has one color wherever it's shown, which goes by the --hue from paint.stet. In the yard
+   the class is on a car's body, since on the whole moving car it would slow every frame. */
 .painted { --car-color: oklch(0.8 0.14 var(--hue)); }
 
 /* A twill, worn paler in the middle. */

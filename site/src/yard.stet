@@ -116,7 +116,7 @@ view Signpost(side: Side, is_lit: Bool, turn: Int) {
 view Wagon(car: Car, hue: Int, is_marked: Bool, turn: Int) {
   live pose = car.pose()
 
-  <g class="wagon painted" data-car={car.number} style.--hue={hue} transform={move_to(@pose)}>
+  <g class="wagon" data-car={car.number} style.--hue={hue} transform={move_to(@pose)}>
     <g transform="rotate({@pose.degrees().to_fixed(1)})">
       <path class="coupling" d="M-27 0H27"/>
       <rect class="wheels" x={-motion.wheelbase / 2.0 - 5.0} y="-21" width="10" height="42" rx="3"/>
@@ -128,7 +128,7 @@ view Wagon(car: Car, hue: Int, is_marked: Bool, turn: Int) {
         height="42"
         rx="3"
       />
-      <rect class="body" x="-23" y="-16" width="46" height="32" rx="7"/>
+      <rect class="body painted" x="-23" y="-16" width="46" height="32" rx="7"/>
       if is_marked { <path class="chalk" d="M-11 -25H11L0 -39Z"/> }
     </g>
     <text transform="rotate({-turn})">{car.number}</text>
